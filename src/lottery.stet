@@ -1,0 +1,11 @@
+// The lottery that breaks ties between learners in the same priority group.
+import sha256
+
+// Returns the positions of `names` in the order that they're drawn, luckiest first.
+//
+// Names are sorted by the SHA-256 hash of "SEED:NAME", and not shuffled. So anyone can repeat the
+// draw, and adding, removing or moving one name never changes the order of the others.
+pub fn draw(names: [Text], seed: Str) -> List<Size> {
+  hashes = names.map(name => sha256.sha256("{seed}:{name}"))
+  List.filled_by(names.size, at => Size(at)).sorted_by(at => hashes[at])
+}
