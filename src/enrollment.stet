@@ -1,0 +1,113 @@
+// A term's classes and learners, and the checks that they pass before any place is given out.
+import ./lottery
+
+pub data Class {
+  name: Text,
+  capacity: Size,
+  priority: List<Text> = [],     // Groups, strongest first. Learners in none of them come last.
+  reserves: List<Reserve> = [],  // These places are part of the capacity.
+}
+
+// Some of a class's places, on which the members of one group have first call.
+pub data Reserve { group: Text, places: Size }
+
+pub data Learner {
+  name: Text,  // This identifies the learner, so it may be a student number.
+  groups: List<Text> = [],
+  choices: List<Text>,  // Names of classes, favorite first.
+}
+
+// Each of these could only be put right by a guess, and a wrong guess would cost someone a place.
+pub type Problem =
+  | unnamed_class
+  | unnamed_learner
+  | repeated_class(class: Text)
+  | repeated_learner(learner: Text)
+  | repeated_priority(class: Text, group: Text)
+  | repeated_reserve(class: Text, group: Text)
+  | too_many_reserved(class: Text)
+  | unknown_choice(learner: Text, class: Text)
+  | repeated_choice(learner: Text, class: Text)
+
+pub Problem is Shown {
+  fn text(self) -> Text {
+    match self {
+      :unnamed_class => "a class has no name"
+      :unnamed_learner => "a learner has no name"
+      :repeated_class(class) => "two classes are named \"{class}\""
+      :repeated_learner(learner) => "two learners are named \"{learner}\""
+      :repeated_priority(class, group) => "\"{class}\" lists the priority group \"{group}\" twice"
+      :repeated_reserve(class, group) => "\"{class}\" reserves places for \"{group}\" twice"
+      :too_many_reserved(class) => "\"{class}\" reserves more places than it has"
+      :unknown_choice(learner, class) => "\"{learner}\" chose \"{class}\", which isn't a class"
+      :repeated_choice(learner, class) => "\"{learner}\" chose \"{class}\" twice"
+    }
+  }
+}
+
+// A learner whose choices have been looked up.
+pub data Entrant {
+  row: Size,  // The learner's position in the list that was given.
+  groups: List<Text>,
+  choices: List<Size>,  // Positions in the list of classes.
+}
+
+// Classes and learners that have passed the checks.
+pub type Enrollment {
+  pub readonly classes: List<Class>,
+
+  // These are in lottery order. An entrant's position here is called their ticket.
+  pub readonly entrants: List<Entrant>,
+}
+
+pub fn Enrollment.new(classes: [Class], learners: [Learner], seed: Str) -> Enrollment {
+  var positions = Map<Text, Size>()
+  for at, class in classes {
+    class.check()
+    if positions.has(class.name) { fail Problem.repeated_class(class.name) }
+    positions[class.name] = at
+  }
+
+  names = learners.map(learner => learner.name)
+  if names.any(name => name.is_blank()) { fail Problem.unnamed_learner }
+  if first_repeat(names) is some(name) { fail Problem.repeated_learner(name) }
+
+  var entrants = List<Entrant>()
+  for row in lottery.draw(names, seed) {
+    learner = learners[row]
+    entrants.push(Entrant { row, groups: learner.groups, choices: learner.find_choices(positions) })
+  }
+
+  Enrollment { classes, entrants }
+}
+
+pub fn Class.reserved_places(self) -> i128 { @reserves.sum(reserve => i128(reserve.places)) }
+
+fn Class.check(self) {
+  if @name.is_blank() { fail Problem.unnamed_class }
+  if first_repeat(@priority) is some(group) { fail Problem.repeated_priority(@name, group) }
+  if first_repeat(@reserves.map(reserve => reserve.group)) is some(group) {
+    fail Problem.repeated_reserve(@name, group)
+  }
+
+  if @reserved_places() > @capacity { fail Problem.too_many_reserved(@name) }
+}
+
+fn Learner.find_choices(self, positions: Map<Text, Size>) -> List<Size> {
+  if first_repeat(@choices) is some(class) { fail Problem.repeated_choice(@name, class) }
+  var found = List<Size>()
+  for class in @choices {
+    found.push(positions.get(class) else fail Problem.unknown_choice(@name, class))
+  }
+
+  found
+}
+
+fn first_repeat(names: [Text]) -> Text? {
+  var seen = Set<Text>()
+  for name in names {
+    if not seen.add(name) { return name }
+  }
+
+  none
+}
