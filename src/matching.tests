@@ -1,0 +1,45 @@
+import ./enrollment { Class, Learner }
+
+// Returns the names in each class. With this seed, the lottery's order is Bob, Ann, Cy, Dee.
+fn class_lists(classes: [Class], learners: [Learner]) -> List<Text> {
+  enrollment = Enrollment(classes, learners, "spring")
+  run(enrollment).rolls.map(roll => {
+    rows = roll.seats.map(seat => enrollment.entrants[seat.holder.standing.ticket].row)
+    rows.map(row => learners[row].name).sorted().join(" ")
+  })
+}
+
+fn learner(name: Str, choices: List<Text>, groups: List<Text> = []) -> Learner {
+  Learner { name, groups, choices }
+}
+
+test "the lottery's loser gets their next choice, or nothing" {
+  classes = [Class { name: "Art", capacity: 1 }, Class { name: "Yoga", capacity: 5 }]
+  learners = [learner("Ann", ["Art", "Yoga"]), learner("Bob", ["Art"]), learner("Cy", ["Art"])]
+  expect class_lists(classes, learners) == ["Bob", "Ann"]
+}
+
+test "ranking a class second doesn't weaken a claim to it" {
+  classes = [
+    Class { name: "Art", capacity: 1, priority: ["local"] },
+    Class { name: "Yoga", capacity: 1 },
+  ]
+  learners = [
+    learner("Ann", ["Yoga"]),
+    learner("Bob", ["Art", "Yoga"]),
+    learner("Cy", ["Art"], ["local"]),
+  ]
+  expect class_lists(classes, learners) == ["Cy", "Bob"]
+}
+
+test "of two stable results, the learners get the one that they prefer" {
+  classes = [
+    Class { name: "Art", capacity: 1, priority: ["painter"] },
+    Class { name: "Yoga", capacity: 1, priority: ["yogi"] },
+  ]
+  learners = [
+    learner("Ann", ["Yoga", "Art"], ["painter"]),
+    learner("Bob", ["Art", "Yoga"], ["yogi"]),
+  ]
+  expect class_lists(classes, learners) == ["Bob", "Ann"]
+}
