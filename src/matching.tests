@@ -1,4 +1,4 @@
-import ./enrollment { Class, Learner }
+import ./enrollment { Class, Learner, Reserve }
 
 // Returns the names in each class. With this seed, the lottery's order is Bob, Ann, Cy, Dee.
 fn class_lists(classes: [Class], learners: [Learner]) -> List<Text> {
@@ -42,4 +42,26 @@ test "of two stable results, the learners get the one that they prefer" {
     learner("Bob", ["Art", "Yoga"], ["yogi"]),
   ]
   expect class_lists(classes, learners) == ["Bob", "Ann"]
+}
+
+const art_for_carers = Class {
+  name: "Art",
+  capacity: 1,
+  reserves: [Reserve { group: "carer", places: 1 }],
+}
+
+test "a released place goes to a learner who could have had a second choice" {
+  classes = [art_for_carers, Class { name: "Yoga", capacity: 5 }]
+  learners = [learner("Ann", ["Art"]), learner("Bob", ["Art", "Yoga"])]
+  expect class_lists(classes, learners) == ["Bob", ""]
+}
+
+test "a place isn't released if a member needs it as a later choice" {
+  classes = [art_for_carers, Class { name: "Yoga", capacity: 1 }]
+  learners = [
+    learner("Ann", ["Art"]),
+    learner("Bob", ["Yoga"]),
+    learner("Cy", ["Yoga", "Art"], ["carer"]),
+  ]
+  expect class_lists(classes, learners) == ["Cy", "Bob"]
 }

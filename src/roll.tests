@@ -1,3 +1,5 @@
+import ./enrollment { Reserve }
+
 // Has learners apply in the order given, each with a ticket and groups. Returns the tickets of
 // those who are turned away, in order.
 fn turned_away(class: Class, applicants: [(Size, List<Text>)]) -> List<Size> {
@@ -30,4 +32,30 @@ test "priority comes before the lottery, and the lottery breaks ties" {
 
 test "a class with no places turns everyone away" {
   expect turned_away(Class { ..art, capacity: 0 }, [(0, ["returning"])]) == [0]
+}
+
+// Returns a class with one reserved place for each of these groups.
+fn reserving(groups: [Text], capacity: Size) -> Class {
+  Class { ..art, capacity, reserves: groups.map(group => Reserve { group, places: 1 }) }
+}
+
+test "a member has first call on a reserved place, whatever their priority" {
+  expect turned_away(reserving(["carer"], 1), [(0, ["returning"]), (1, ["carer"])]) == [0]
+  expect turned_away(reserving(["carer"], 1), [(1, ["carer"]), (0, ["returning"])]) == [0]
+}
+
+test "members compete for a reserved place by priority" {
+  expect turned_away(reserving(["carer"], 1), [(0, ["carer"]), (1, ["carer", "local"])]) == [0]
+}
+
+test "a reserved place that no member takes goes to the strongest of the rest" {
+  expect turned_away(reserving(["carer"], 2), [(0, []), (1, []), (2, ["local"])]) == [1]
+}
+
+test "reserved places fill before open ones" {
+  expect turned_away(reserving(["carer"], 2), [(0, ["carer"]), (1, []), (2, ["carer"])]) == [2]
+}
+
+test "a member who loses a reserved place still competes for an open one" {
+  expect turned_away(reserving(["carer"], 2), [(1, ["carer"]), (2, []), (0, ["carer"])]) == [2]
 }
