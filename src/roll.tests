@@ -59,3 +59,17 @@ test "reserved places fill before open ones" {
 test "a member who loses a reserved place still competes for an open one" {
   expect turned_away(reserving(["carer"], 2), [(1, ["carer"]), (2, []), (0, ["carer"])]) == [2]
 }
+
+test "a learner in two groups changes reserves to let another member in" {
+  class = reserving(each(["carer", "jobless"], ["jobless", "carer"]), 2)
+  expect turned_away(class, [(0, []), (1, ["carer", "jobless"]), (2, ["carer"])]) == [0]
+}
+
+test "several learners change reserves, to displace the weakest member" {
+  class = reserving(["a", "b", "c"], 3)
+  expect turned_away(class, [(0, ["a", "b"]), (1, ["b", "c"]), (3, ["c"]), (2, ["a"])]) == [3]
+}
+
+test "a learner in two groups uses only one place" {
+  expect turned_away(reserving(["a", "b"], 2), [(0, []), (1, ["a", "b"]), (2, [])]) == [2]
+}
