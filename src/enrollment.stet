@@ -81,7 +81,10 @@ pub fn Enrollment.new(classes: [Class], learners: [Learner], seed: Str) -> Enrol
   Enrollment { classes, entrants }
 }
 
-pub fn Class.reserved_places(self) -> i128 { @reserves.sum(reserve => i128(reserve.places)) }
+// Returns how many places aren't reserved. The class must have passed the checks.
+pub fn Class.open_places(self) -> Size { Size(@capacity - @reserved_places()) }
+
+fn Class.reserved_places(self) -> i128 { @reserves.sum(reserve => i128(reserve.places)) }
 
 fn Class.check(self) {
   if @name.is_blank() { fail Problem.unnamed_class }

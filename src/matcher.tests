@@ -1,0 +1,104 @@
+import ./enrollment { Problem }
+import ./samples { Term, random_term, spring_term }
+
+fn outcomes_of(term: Term) -> List<Outcome> { assign(term.classes, term.learners, term.seed) }
+
+test "each learner is told their class and kind of place, in the order given" {
+  outcomes = outcomes_of(spring_term())
+  expect outcomes.map(outcome => outcome.learner) == ["Ann", "Bob", "Cy", "Dee", "Zoë"]
+  expect outcomes.map(outcome => outcome.lottery_number) == [2, 1, 3, 5, 4]
+  expect outcomes.map(outcome => outcome.placement) == [
+    Placement { class: "Yoga", choice: 2, place: :open },
+    Placement { class: "Art", choice: 1, place: :released },
+    Placement { class: "Art", choice: 2, place: :reserved("out of work") },
+    Placement { class: "Art", choice: 1, place: :open },
+    none,
+  ]
+}
+
+test "a mistake in the input gives no result" {
+  expect assign([], spring_term().learners, "spring") fails Problem.unknown_choice(_, "Art")
+}
+
+// The checks below work from names and outcomes alone, in the spec's words.
+data Holder { learner: Learner, lottery_number: Int, place: Place }
+
+fn holders_of(class: Class, term: Term, outcomes: [Outcome]) -> List<Holder> {
+  var holders = List<Holder>()
+  for row, outcome in outcomes {
+    if outcome.placement is some(placement) and placement.class == class.name {
+      learner = term.learners[row]
+      holders.push(Holder {
+        learner,
+        lottery_number: outcome.lottery_number,
+        place: placement.place,
+      })
+    }
+  }
+
+  holders
+}
+
+fn tier_of(learner: Learner, class: Class) -> Int {
+  for at, group in class.priority {
+    if learner.groups.has(group) { return at }
+  }
+
+  class.priority.size
+}
+
+fn expect_nothing_overfilled(class: Class, holders: [Holder]) {
+  expect holders.size <= class.capacity
+  var open = Int(class.capacity)
+  for reserve in class.reserves {
+    members = holders.filter(holder => holder.place == :reserved(reserve.group))
+    expect members.size <= reserve.places
+    expect members.all(member => member.learner.groups.has(reserve.group))
+    open -= reserve.places
+  }
+
+  open_taken = holders.count(holder => holder.place == :open)
+  expect open_taken <= open
+  if holders.any(holder => holder.place == :released) { expect open_taken == open }
+}
+
+fn expect_fairly_refused(learner: Learner, lottery_number: Int, class: Class, holders: [Holder]) {
+  expect holders.size == class.capacity
+  for holder in holders {
+    if holder.place is :reserved(group) and not learner.groups.has(group) { continue }
+    expect (tier_of(holder.learner, class), holder.lottery_number)
+      < (tier_of(learner, class), lottery_number)
+  }
+
+  for reserve in class.reserves {
+    if not learner.groups.has(reserve.group) { continue }
+    expect holders.count(holder => holder.place == :reserved(reserve.group)) == reserve.places
+  }
+}
+
+test "the outcomes are stable, and nothing is overfilled" {
+  for seed in 0..2000 {
+    term = random_term(seed)
+    outcomes = outcomes_of(term)
+    for class in term.classes {
+      holders = holders_of(class, term, outcomes)
+      expect_nothing_overfilled(class, holders)
+      for row, learner in term.learners {
+        outcome = outcomes[row]
+        if outcome.placement is some(got) { expect learner.choices[got.choice - 1] == got.class }
+        preferred = learner.choices[..(outcome.placement?.choice else learner.choices.size + 1) - 1]
+        if preferred.has(class.name) {
+          expect_fairly_refused(learner, outcome.lottery_number, class, holders)
+        }
+      }
+    }
+  }
+}
+
+test "the order of the lists doesn't matter" {
+  for seed in 0..500 {
+    term = random_term(seed)
+    backward = Term { ..term, classes: term.classes.reversed(), learners: term.learners.reversed() }
+    expect outcomes_of(backward).reversed() == outcomes_of(term)
+  }
+}

@@ -1,0 +1,62 @@
+// Terms for tests to share.
+import random
+import ./enrollment { Class, Learner, Reserve }
+
+pub data Term { classes: List<Class>, learners: List<Learner>, seed: Text }
+
+// Art has an open place, and one each for carers and for people out of work. The lottery's order is
+// Bob, Ann, Cy, Zoë, Dee.
+pub fn spring_term() -> Term {
+  reserves = [Reserve { group: "carers", places: 1 }, Reserve { group: "out of work", places: 1 }]
+  Term {
+    classes: [
+      Class { name: "Art", capacity: 3, priority: ["returning"], reserves },
+      Class { name: "Yoga", capacity: 1 },
+    ],
+    learners: [
+      Learner { name: "Ann", choices: ["Art", "Yoga"] },
+      Learner { name: "Bob", choices: ["Art", "Yoga"] },
+      Learner { name: "Cy", groups: ["out of work"], choices: ["Yoga", "Art"] },
+      Learner { name: "Dee", groups: ["returning"], choices: ["Art"] },
+      Learner { name: "Zoë", groups: ["out of work"], choices: ["Art"] },
+    ],
+    seed: "spring",
+  }
+}
+
+// Returns a small, crowded term. It has few groups, so ties and overlapping reserves are common.
+pub fn random_term(seed: Int) -> Term {
+  var rng = random.new(seed)
+  groups: List<Text> = ["a", "b", "c", "d"]
+  class_names = List.filled_by(1 + rng.below(3), at => "class {at}")
+
+  var classes = List<Class>()
+  for name in class_names {
+    var reserves = List<Reserve>()
+    for group in some_of(groups, edit rng) {
+      reserves.push(Reserve { group, places: rng.below(3) })
+    }
+
+    capacity = reserves.sum(reserve => reserve.places) + rng.below(3)
+    classes.push(Class { name, capacity, priority: some_of(groups, edit rng), reserves })
+  }
+
+  var learners = List<Learner>()
+  for at in 0..rng.below(20) {
+    learners.push(Learner {
+      name: "learner {at}",
+      groups: some_of(groups[..3], edit rng),
+      choices: some_of(class_names, edit rng),
+    })
+  }
+
+  Term { classes, learners, seed: "{seed}" }
+}
+
+// Returns some of the names, in a random order.
+pub fn some_of(names: [Text], edit rng: random.Rng) -> List<Text> {
+  var chosen = copy names
+  rng.shuffle(edit chosen)
+  chosen.truncate(rng.below(names.size + 1))
+  chosen
+}
