@@ -1,5 +1,7 @@
+import random
 import ./enrollment { Problem }
-import ./samples { Term, random_term, spring_term }
+import ./model
+import ./samples { Term, random_term, some_of, spring_term }
 
 fn outcomes_of(term: Term) -> List<Outcome> { assign(term.classes, term.learners, term.seed) }
 
@@ -100,5 +102,46 @@ test "the order of the lists doesn't matter" {
     term = random_term(seed)
     backward = Term { ..term, classes: term.classes.reversed(), learners: term.learners.reversed() }
     expect outcomes_of(backward).reversed() == outcomes_of(term)
+  }
+}
+
+fn seated(placement: Placement) -> model.Seated {
+  kind: model.Kind = match placement.place {
+    :open => :open
+    :released => :released
+    :reserved(_) => :reserved
+  }
+
+  model.Seated { class: placement.class, kind }
+}
+
+test "the outcomes match a plain model's" {
+  for seed in 0..2000 {
+    term = random_term(seed)
+    outcomes = outcomes_of(term)
+    drawn = List.filled_by(outcomes.size, row => row).sorted_by(row => outcomes[row].lottery_number)
+    expect drawn.map(row => outcomes[row].placement.map(seated))
+      == model.assign(term.classes, drawn.map(row => term.learners[row]))
+  }
+}
+
+// Returns how far down their true list a learner's result is.
+fn disappointment(outcome: Outcome, true_choices: [Text]) -> Int {
+  placement = outcome.placement else return true_choices.size
+  true_choices.find(placement.class) else true_choices.size
+}
+
+test "nobody gains by giving a false ranking, or by hiding a group" {
+  for seed in 0..300 {
+    term = random_term(seed)
+    honest = outcomes_of(term)
+    var rng = random.new(seed)
+    for row, learner in term.learners {
+      var altered = copy term
+      altered.learners[row].choices = some_of(term.classes.map(class => class.name), edit rng)
+      altered.learners[row].groups = some_of(learner.groups, edit rng)
+      expect disappointment(outcomes_of(altered)[row], learner.choices)
+        >= disappointment(honest[row], learner.choices)
+    }
   }
 }

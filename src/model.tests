@@ -1,0 +1,69 @@
+// A slow, plain version of the matcher, written from the rules in NOTES.md. It works in rounds,
+// decides each class afresh every time, and tries every way of seating members in reserves.
+import ./enrollment { Class, Learner, Reserve }
+
+pub type Kind = open | released | reserved
+pub data Seated { class: Text, kind: Kind }
+
+// The learners are in lottery order. Returns where each one ends up.
+pub fn assign(classes: [Class], learners: [Learner]) -> List<Seated?> {
+  var lists = learners.map(learner => copy learner.choices)
+  loop {
+    var seated = List<Seated?>.filled(learners.size, none)
+    for class in classes {
+      everyone = List.filled_by(learners.size, at => at)
+      applying = everyone.filter(at => lists[at].first() == class.name)
+      queue = applying.sorted_by(at => (tier(learners[at], class), at))
+      for place, kind in share_out(class, queue.map(at => learners[at])) {
+        seated[queue[place]] = kind.map(found => Seated { class: class.name, kind: found })
+      }
+    }
+
+    var is_settled = true
+    for at, edit list in lists {
+      if seated[at] is none and not list.is_empty() {
+        _ = list.remove(0)
+        is_settled = false
+      }
+    }
+
+    if is_settled { return seated }
+  }
+}
+
+fn tier(learner: Learner, class: Class) -> Int {
+  learner.groups.filter_map(group => class.priority.find(group)).min() else class.priority.size
+}
+
+// Goes down the queue three times: for reserved places, then open ones, then released ones.
+fn share_out(class: Class, queue: [Learner]) -> List<Kind?> {
+  var kinds = List<Kind?>.filled(queue.size, none), members = List<Learner>()
+  for at, learner in queue {
+    if can_all_sit(members + [learner], class.reserves) {
+      members.push(learner)
+      kinds[at] = :reserved
+    }
+  }
+
+  reserved = class.reserves.sum(reserve => reserve.places)
+  rest = [(Kind.open, class.capacity - reserved), (Kind.released, reserved - members.size)]
+  for (kind, places) in rest {
+    for _ in 0..places {
+      if kinds.find_where(given => given is none) is some(at) { kinds[at] = kind }
+    }
+  }
+
+  kinds
+}
+
+fn can_all_sit(members: [Learner], reserves: [Reserve]) -> Bool {
+  first = members.first() else return true
+  for at, reserve in reserves {
+    if reserve.places == 0 or not first.groups.has(reserve.group) { continue }
+    var left = copy reserves
+    left[at].places -= 1
+    if can_all_sit(members[1..], left) { return true }
+  }
+
+  false
+}
