@@ -1,12 +1,14 @@
-// The library's entry point: shares out a term's places, and says what each learner got.
+// The library's entry point: shares out a term's places, and says what each learner got and why.
 import ./enrollment { Class, Enrollment, Learner }
 import ./matching
-import ./roll { Roll }
+import ./reasons { Miss }
+import ./roll { Applicant, Roll }
 
 pub data Outcome {
   learner: Text,
   lottery_number: Int,  // Number 1 is the luckiest.
   placement: Placement?,
+  misses: List<Miss>,  // One for each choice that they would rather have had, favorite first.
 }
 
 pub data Placement {
@@ -34,7 +36,11 @@ pub fn assign(classes: [Class], learners: [Learner], seed: Str) -> List<Outcome>
       Placement { class: learner.choices[missed], choice: missed + 1, place }
     })
 
-    outcome = Outcome { learner: learner.name, lottery_number: ticket + 1, placement }
+    misses = entrant.choices[..missed].map(at => {
+      Miss(classes[at], matched.rolls[at], Applicant(classes[at], learner.groups, ticket))
+    })
+
+    outcome = Outcome { learner: learner.name, lottery_number: ticket + 1, placement, misses }
     outcomes.push((entrant.row, outcome))
   }
 

@@ -1,6 +1,7 @@
 import random
 import ./enrollment { Problem }
 import ./model
+import ./reasons { OwnReserve, Rivals }
 import ./samples { Term, random_term, some_of, spring_term }
 
 fn outcomes_of(term: Term) -> List<Outcome> { assign(term.classes, term.learners, term.seed) }
@@ -39,6 +40,11 @@ fn holders_of(class: Class, term: Term, outcomes: [Outcome]) -> List<Holder> {
   }
 
   holders
+}
+
+fn preferred_choices(learner: Learner, outcome: Outcome) -> List<Text> {
+  placement = outcome.placement else return learner.choices
+  learner.choices[..placement.choice - 1]
 }
 
 fn tier_of(learner: Learner, class: Class) -> Int {
@@ -88,11 +94,51 @@ test "the outcomes are stable, and nothing is overfilled" {
       for row, learner in term.learners {
         outcome = outcomes[row]
         if outcome.placement is some(got) { expect learner.choices[got.choice - 1] == got.class }
-        preferred = learner.choices[..(outcome.placement?.choice else learner.choices.size + 1) - 1]
-        if preferred.has(class.name) {
+        if preferred_choices(learner, outcome).has(class.name) {
           expect_fairly_refused(learner, outcome.lottery_number, class, holders)
         }
       }
+    }
+  }
+}
+
+fn rivals_among(holders: [Holder], learner: Learner, class: Class) -> Rivals {
+  tier = tier_of(learner, class)
+  Rivals {
+    by_priority: holders.count(holder => tier_of(holder.learner, class) < tier),
+    by_lottery: holders.count(holder => tier_of(holder.learner, class) == tier),
+  }
+}
+
+fn expected_miss(learner: Learner, class: Class, holders: [Holder]) -> Miss {
+  own = class.reserves.filter(reserve => reserve.places > 0 and learner.groups.has(reserve.group))
+  general = holders.filter(holder => holder.place is :open | :released)
+  Miss {
+    class: class.name,
+    priority_group: class.priority.first_where(group => learner.groups.has(group)),
+    own_reserves: own.map(reserve => {
+      members = holders.filter(holder => holder.place == :reserved(reserve.group))
+      rivals = rivals_among(members, learner, class)
+      OwnReserve { group: reserve.group, places: members.size, rivals }
+    }),
+    open_places: holders.count(holder => holder.place is :open),
+    released_places: holders.count(holder => holder.place is :released),
+    rivals: rivals_among(general, learner, class),
+    other_reserved_places: holders.count(holder => {
+      holder.place is :reserved(group) and not learner.groups.has(group)
+    }),
+  }
+}
+
+test "each better choice has a reason, which agrees with the other learners' outcomes" {
+  for seed in 0..1000 {
+    term = random_term(seed)
+    outcomes = outcomes_of(term)
+    for row, learner in term.learners {
+      expect outcomes[row].misses == preferred_choices(learner, outcomes[row]).map(name => {
+        class = term.classes.first_where(class => class.name == name) else panic("it was chosen")
+        expected_miss(learner, class, holders_of(class, term, outcomes))
+      })
     }
   }
 }
