@@ -1,0 +1,66 @@
+import ./samples { spring_term }
+
+const class_header = "class,capacity,priority,reserved\n"
+
+fn class_error(text: Str) -> Text {
+  _ = read_classes(text) catch e { return "{e}" }
+  "none"
+}
+
+test "classes are read with their priority groups and reserves" {
+  expect read_classes(class_header + "Art,3,returning,carers=1; out of work = 1\nYoga,1,,\n")
+    == spring_term().classes
+}
+
+test "a sheet may have other columns, capitals, spaces and empty rows" {
+  text =
+    "\u{feff}Choices, Learner ,Phone,Groups\r\n\"Art, advanced; Yoga;\", Ann ,555,a;b\r\n,,,\r\n"
+  expect read_learners(text)
+    == [Learner { name: "Ann", groups: ["a", "b"], choices: ["Art, advanced", "Yoga"] }]
+}
+
+test "a missing column is refused, even with no rows" {
+  expect class_error("class,capacity,priority,reserve\n")
+    == `line 1: there's no column named "reserved"`
+  expect read_learners("") fails BadCell { line: 1, .. }
+}
+
+test "a capacity must be a whole number" {
+  capacity = each("", "-1", "2.5", "ten", "99999999999999999999", "9000000000000000000")
+  expect class_error(class_header + "Art,1,,\nYoga,{capacity},,\n")
+    == "line 3: the capacity must be a whole number, 0 or more"
+}
+
+test "a reserve needs a group and a number" {
+  reserve = each("carers", "carers=", "=1", "carers=-1", "carers=1 local=1")
+  expect class_error(class_header + "Art,1,,{reserve}\n")
+    == "line 2: write a reserve as GROUP=PLACES, and not \"{reserve}\""
+}
+
+test "a class that nobody could choose is refused" {
+  expect class_error(class_header + "Art; advanced,1,,\n")
+    == "line 2: a class's name can't have a semicolon"
+}
+
+test "any text is read or refused, with no panic" (text: Text) {
+  _ = class_error(class_header + text)
+  _ = read_learners("learner,groups,choices\n" + text) catch _ { [] }
+}
+
+test "outcomes are written a row for each learner" {
+  term = spring_term()
+  expect write_outcomes(matcher.assign(term.classes, term.learners, term.seed)) == """
+    learner,lottery,class,choice,place,reserved for
+    Ann,2,Yoga,2,open,
+    Bob,1,Art,1,released,
+    Cy,3,Art,2,reserved,out of work
+    Dee,5,Art,1,open,
+    Zoë,4,,,,
+
+    """
+}
+
+test "a name can't run as a formula" {
+  outcome = Outcome { learner: "=1+1", lottery_number: 1, placement: none, misses: [] }
+  expect write_outcomes([outcome]).contains("'=1+1")
+}
