@@ -45,6 +45,25 @@ pub Problem is Shown {
   }
 }
 
+// Groups that only the classes name, or only the learners. That's allowed, but it's also how a
+// misspelled group looks, and that would silently cost its members their claim.
+pub data StrayGroups { without_members: List<Text>, without_classes: List<Text> }
+
+pub fn stray_groups(classes: [Class], learners: [Learner]) -> StrayGroups {
+  var wanted = Set<Text>(), held = Set<Text>()
+  for class in classes {
+    wanted.extend(class.priority)
+    for reserve in class.reserves { _ = wanted.add(reserve.group) }
+  }
+
+  for learner in learners { held.extend(learner.groups) }
+
+  StrayGroups {
+    without_members: wanted.difference(held).keys(),
+    without_classes: held.difference(wanted).keys(),
+  }
+}
+
 // A learner whose choices have been looked up.
 pub data Entrant {
   row: Size,  // The learner's position in the list that was given.

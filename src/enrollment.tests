@@ -51,3 +51,10 @@ test "a mistake in a learner is refused" {
   expect problem_with([art], [Learner { ..ann, choices: ["Art", "Art"] }])
     == `"Ann" chose "Art" twice`
 }
+
+test "a group that only one side names is found, once" {
+  class = Class { ..art_reserving([("carers", 1), ("local", 1)]), priority: ["new", "carers"] }
+  member = Learner { ..ann, groups: ["carer", "local", "carer"] }
+  expect stray_groups([class], [member])
+    == StrayGroups { without_members: ["new", "carers"], without_classes: ["carer"] }
+}

@@ -2,6 +2,7 @@
 import cli
 import io
 import system
+import ./enrollment { StrayGroups, stray_groups }
 import ./explanation { explain }
 import ./matcher { Outcome }
 import ./sheets
@@ -51,8 +52,20 @@ fn outcomes_for(inputs: Inputs) -> List<Outcome> {
     fail Failure.invalid("{inputs.learners}: {e}")
   }
 
-  matcher.assign(classes, learners, inputs.seed) catch problem { fail Failure.invalid("{problem}") }
+  outcomes = matcher.assign(classes, learners, inputs.seed) catch problem {
+    fail Failure.invalid("{problem}")
+  }
+
+  warn_about(stray_groups(classes, learners))
+  outcomes
 }
+
+fn warn_about(strays: StrayGroups) {
+  for group in strays.without_members { warn("no learner is in the group \"{group}\"") }
+  for group in strays.without_classes { warn("no class names the group \"{group}\"") }
+}
+
+fn warn(message: Str) { Log.line("places: warning: {system.unquoted_line(message)}") }
 
 fn explanations(outcomes: [Outcome], learner: Text?) -> Text {
   name = learner else return outcomes.map(explain).join("\n")

@@ -62,3 +62,14 @@ test "a missing file or seed exits with 2" with scenarios {
     expect run_command("assign c.csv l.csv --seed=").exit_code == 2
   })
 }
+
+test "a group that may be misspelled gets a warning, and the run goes on" with scenarios {
+  with_tool(() => {
+    write_file("l.csv", "learner,groups,choices\nAnn,Local,Art\n")
+    expect run_command("assign c.csv l.csv --seed spring") == CommandResult {
+      stdout: "learner,lottery,class,choice,place,reserved for\nAnn,1,Art,1,open,\n",
+      stderr: "places: warning: no learner is in the group \"local\"\n"
+        + "places: warning: no class names the group \"Local\"\n",
+    }
+  })
+}
