@@ -45,7 +45,9 @@ pub fn assign(classes: [Class], learners: [Learner], seed: Str) -> List<Outcome>
   }
 
   outcomes.sort_by_int(((row, _)) => row)
-  outcomes.map(((_, outcome)) => outcome)
+  var in_order = List<Outcome>()
+  for (_, outcome) in take outcomes { in_order.push(outcome) }  // `map` would copy them all.
+  in_order
 }
 
 // Notes which kind of place each ticket in the class holds. The strongest holders of general seats
