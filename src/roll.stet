@@ -2,6 +2,8 @@
 // with a stronger claim to it applies.
 import ./enrollment { Class }
 
+part proofs/roll
+
 // Where a learner stands in one class's queue. The lower of two standings is the stronger.
 pub data Standing {
   // The position of their best priority group, or the number of groups if they've none.
@@ -38,8 +40,58 @@ pub type Roll {
   // The strongest member that each reserve has refused. It never takes anyone weaker after that.
   cutoffs: List<Standing?>,
 }
+  claim @cutoffs.size == @quotas.size
+  claim every seat in @seats { is_entitled(seat, @cutoffs) }
+  claim every reserve, quota in @quotas { held_in(@seats, reserve) <= quota }
+
+  // A reserve that has refused anyone is full.
+  claim every reserve, cutoff in @cutoffs {
+    if cutoff is not none { held_in(@seats, reserve) == @quotas[reserve] }
+  }
+
+// The holder of a reserved place is a member, and is no weaker than anyone who was refused it.
+pub spec fn is_entitled(seat: Seat, cutoffs: [Standing?]) -> Bool {
+  if seat.reserve is some(reserve) {
+    reserve < cutoffs.size
+      and seat.holder.reserves.has(reserve)
+      and if cutoffs[reserve] is some(refused) { seat.holder.standing <= refused }
+  }
+}
+
+pub spec fn held_in(seats: [Seat], reserve: Int) -> Int {
+  seats.count(seat => seat.reserve is some(held) and held == reserve)
+}
+
+pub spec fn held_by(seats: [Seat], ticket: Int) -> Int {
+  seats.count(seat => seat.holder.standing.ticket == ticket)
+}
+
+// The class is full, and no general seat has a weaker holder than this.
+pub spec fn Roll.general_refuses(self, standing: Standing) -> Bool {
+  @seats.size == @capacity and every seat in @seats {
+    if seat.reserve is none { seat.holder.standing <= standing }
+  }
+}
+
+pub spec fn Roll.reserve_refuses(self, reserve: Int, standing: Standing) -> Bool {
+  0 <= reserve < @cutoffs.size and @cutoffs[reserve] is some(refused) and refused <= standing
+}
+
+pub spec fn Roll.reserves_refuse(self, applicant: Applicant) -> Bool {
+  every reserve in applicant.reserves { @reserve_refuses(reserve, applicant.standing) }
+}
+
+// This holds between one applicant and the next.
+pub spec fn Roll.is_settled(self) -> Bool {
+  @seats.size <= @capacity and every seat in @seats {
+    if seat.reserve is none { @reserves_refuse(seat.holder) }
+  }
+}
 
 pub fn Roll.new(class: Class) -> Roll {
+  claim result.seats.is_empty() and result.capacity == class.capacity
+  claim result.quotas == class.reserves.map(reserve => reserve.places)
+
   Roll {
     capacity: class.capacity,
     quotas: class.reserves.map(reserve => reserve.places),
@@ -50,9 +102,44 @@ pub fn Roll.new(class: Class) -> Roll {
 // Considers one more applicant. If the class was already full, returns the one who has to go, who
 // may be the newcomer.
 pub fn Roll.consider(edit self, take applicant: Applicant) -> Applicant? {
+  proved require @is_settled()
+  claim @is_settled() and @capacity == old @capacity and @quotas == old @quotas
+
+  // The newcomer is the only one to join, and whoever is returned is the only one to leave.
+  claim every seat in @seats { is_among(seat.holder, old @seats, old applicant) }
+  claim if result is some(loser) { is_among(loser, old @seats, old applicant) }
+  claim every ticket: Size {
+    held_by(@seats, ticket) + Int(result is some(loser) and loser.standing.ticket == ticket)
+      == held_by(old @seats, ticket) + Int((old applicant).standing.ticket == ticket)
+  }
+
+  // The loser has no claim to any place, and nobody who had none before has one now.
+  claim if result is some(loser) { @general_refuses(loser.standing) and @reserves_refuse(loser) }
+  claim every standing: Standing {
+    if (old self).general_refuses(standing) { @general_refuses(standing) }
+  }
+
+  claim keeps_refusals(old self, self)
+
   var seeker: Size = @seats.size
   @seats.push(Seat { holder: applicant })
-  while @seek_reserved_place(seeker) is some(displaced) { seeker = displaced }
+  spec joined = self
+  loop {
+    invariant has_same_holders(joined, self) and keeps_refusals(joined, self)
+    invariant seeker < @seats.size and @seats[seeker].reserve is none
+    invariant every at, seat in @seats {
+      if seat.reserve is none and at != seeker {
+        at < @seats.size - 1 and joined.seats[at].reserve is none
+      }
+    }
+
+    seeker = @seek_reserved_place(seeker) else break
+  }
+
+  prove every ticket: Size { held_by(@seats, ticket) == held_by(joined.seats, ticket) } by {
+    same_holders_same_counts(joined, self, ticket)
+  }
+
   if @seats.size <= @capacity { return none }
 
   weakest = @weakest_in(none) else panic("a class reserves no more places than it has")
@@ -62,13 +149,22 @@ pub fn Roll.consider(edit self, take applicant: Applicant) -> Applicant? {
 // Gives the holder of a general seat a reserved place, if one is free or has a weaker holder.
 // Returns the seat of that weaker holder, which is now a general one.
 fn Roll.seek_reserved_place(edit self, seeker: Size) -> Size? {
+  proved require seeker < @seats.size and @seats[seeker].reserve is none
+  claim has_same_holders(old self, self) and keeps_refusals(old self, self)
+  claim if result is some(seat) { seat < @seats.size and @seats[seat].reserve is none }
+  claim every at, seat in @seats {
+    if seat.reserve is none and result != at {
+      (old self).seats[at].reserve is none
+        and if at == seeker { result is none and @reserves_refuse(seat.holder) }
+    }
+  }
+
   opening = @find_opening(seeker) else {
     @refuse_reserved_place(seeker)
     return none
   }
 
-  if opening.displaced is some(seat) { @seats[seat].reserve = none }
-  @move_into(opening.reserve, opening.movers)
+  @take_opening(opening, proof_only(seeker))
   opening.displaced
 }
 
@@ -83,11 +179,27 @@ data Opening {
 // and so on. Without that, a learner in two groups could block one reserve while the other's place
 // was released, and the result would depend on the order in which the reserves were listed.
 fn Roll.find_opening(self, seeker: Size) -> Opening? {
+  proved require seeker < @seats.size
+  claim if result is some(opening) { @is_opening(opening, seeker) } else { @has_no_opening(seeker) }
+
   var movers = List<Size?>.filled(@quotas.size, none)
   var queue: List<Size> = [seeker], next: Size = 0
   while next < queue.size {
+    invariant queue.size > 0 and queue[0] == seeker
+    invariant every seat in queue { @may_move(seat, seeker) }
+    invariant @are_movers(movers, seeker) and @are_all_closed(movers, seeker)
+    invariant if next > 0 { @were_tried(@seats[seeker].holder.reserves, movers, seeker) }
+
     mover = queue[next]
-    for reserve in @seats[mover].holder.reserves {
+    for at, reserve in @seats[mover].holder.reserves {
+      invariant next < queue.size and queue[0] == seeker
+      invariant every seat in queue { @may_move(seat, seeker) }
+      invariant @are_movers(movers, seeker) and @are_all_closed(movers, seeker)
+      invariant if next > 0 { @were_tried(@seats[seeker].holder.reserves, movers, seeker) }
+      invariant if next == 0 {
+        @were_tried(@seats[seeker].holder.reserves[..at], movers, seeker)
+      }
+
       if movers[reserve] is not none or is_cut_off(@standing(mover), @cutoffs[reserve]) { continue }
       movers[reserve] = mover
       if @taken(reserve) < @quotas[reserve] { return Opening { reserve, displaced: none, movers } }
@@ -104,12 +216,35 @@ fn Roll.find_opening(self, seeker: Size) -> Opening? {
   none
 }
 
-// Fills a free reserved place with its mover, then the place that the mover left, and so on back to
-// the seeker.
-fn Roll.move_into(edit self, reserve: Size, movers: [Size?]) {
-  var free = reserve
+// Fills the opening with its mover, then the place that the mover left, and so on back to the
+// seeker.
+fn Roll.take_opening(edit self, opening: Opening, seeker: ProofOnly<Size>) {
+  proved require seeker < @seats.size and @seats[seeker].reserve is none
+  proved require @is_opening(opening, seeker)
+  claim has_same_holders(old self, self) and @cutoffs == old @cutoffs
+  claim every at, seat in @seats {
+    (seat.reserve is none)
+      == (opening.displaced == at or (at != seeker and (old self).seats[at].reserve is none))
+  }
+
+  if opening.displaced is some(seat) { @seats[seat].reserve = none }
+  var free = opening.reserve
   loop {
-    mover = movers[free] else panic("each reserve on the way has a mover")
+    invariant free < @quotas.size and @seats.size == (old @seats).size
+    invariant every at, seat in @seats {
+      seat.holder == (old self).seats[at].holder and is_entitled(seat, @cutoffs)
+    }
+
+    invariant every at, seat in @seats {
+      (seat.reserve is none) == (opening.displaced == at or (old self).seats[at].reserve is none)
+    }
+
+    invariant every reserve, quota in @quotas {
+      held = held_in(@seats, reserve) + Int(reserve == free)
+      held <= quota and if @cutoffs[reserve] is not none { held == quota }
+    }
+
+    mover = opening.movers[free] else panic("each reserve on the way has a mover")
     left = @seats[mover].reserve
     @seats[mover].reserve = free
     free = left else return
@@ -117,8 +252,23 @@ fn Roll.move_into(edit self, reserve: Size, movers: [Size?]) {
 }
 
 fn Roll.refuse_reserved_place(edit self, seeker: Size) {
+  proved require seeker < @seats.size and @has_no_opening(seeker)
+  claim keeps_refusals(old self, self) and @reserves_refuse(@seats[seeker].holder)
+
   standing = @standing(seeker)
-  for reserve in @seats[seeker].holder.reserves {
+  for at, reserve in @seats[seeker].holder.reserves {
+    invariant @cutoffs.size == @quotas.size
+    invariant every other, cutoff in @cutoffs {
+      cutoff == (old @cutoffs)[other]
+        or (cutoff == standing
+          and not (old self).reserve_refuses(other, standing)
+          and (old self).is_closed(other, seeker))
+    }
+
+    invariant every done in @seats[seeker].holder.reserves[..at] {
+      done < @cutoffs.size and is_cut_off(standing, @cutoffs[done])
+    }
+
     if not is_cut_off(standing, @cutoffs[reserve]) { @cutoffs[reserve] = standing }
   }
 }
@@ -128,11 +278,17 @@ fn is_cut_off(standing: Standing, cutoff: Standing?) -> Bool {
 }
 
 // Returns how many of a reserve's places its members hold.
-pub fn Roll.taken(self, reserve: Size) -> Size { @seats.count(seat => seat.reserve == reserve) }
+pub fn Roll.taken(self, reserve: Size) -> Size {
+  claim result == held_in(@seats, reserve)
+
+  @seats.count(seat => seat.reserve == reserve)
+}
 
 fn Roll.standing(self, seat: Size) -> Standing { @seats[seat].holder.standing }
 
 fn Roll.seats_in(self, reserve: Size) -> List<Size> {
+  claim every at in result { at < @seats.size and @seats[at].reserve == reserve }
+
   var found = List<Size>()
   for at, seat in @seats {
     if seat.reserve == reserve { found.push(at) }
@@ -143,6 +299,13 @@ fn Roll.seats_in(self, reserve: Size) -> List<Size> {
 
 // Returns the seat with the weakest holder in a reserve, or for none, among the general seats.
 fn Roll.weakest_in(self, reserve: Size?) -> Size? {
+  claim if result is some(at) { at < @seats.size and @seats[at].reserve == reserve }
+  claim every seat in @seats {
+    if seat.reserve == reserve {
+      result is some(at) and seat.holder.standing <= @seats[at].holder.standing
+    }
+  }
+
   var weakest: Size? = none
   for at, seat in @seats {
     if seat.reserve != reserve { continue }
