@@ -1,8 +1,11 @@
 // Matches learners to classes by deferred acceptance. Each learner applies to their choices in
 // turn, and one who loses a place to a stronger applicant carries on down their own list. Nothing
 // is final until nobody has anywhere left to apply.
-import ./enrollment { Enrollment }
-import ./roll { Applicant, Roll }
+import ./enrollment { Class, Enrollment }
+import ./fairness
+import ./roll { Applicant, Roll, Standing, held_by, tier_of }
+
+part proofs/matching
 
 pub data Matching {
   rolls: List<Roll>,  // One for each class.
@@ -12,17 +15,56 @@ pub data Matching {
 }
 
 pub fn run(enrollment: Enrollment) -> Matching {
-  var rolls = enrollment.classes.map(class => Roll(class))
-  var missed = List.filled(enrollment.entrants.size, Size(0))
-  for newcomer in 0..enrollment.entrants.size {
-    var ticket: Size = newcomer
-    while enrollment.entrants[ticket].choices.get(missed[ticket]) is some(class) {
-      applicant = Applicant(enrollment.classes[class], enrollment.entrants[ticket].groups, ticket)
-      loser = rolls[class].consider(applicant) else break
-      ticket = loser.standing.ticket
-      missed[ticket] += 1
+  claim fairness.gives_one_class_at_most(enrollment, result)
+  claim result.rolls.size == enrollment.classes.size
+  claim every at, class in enrollment.classes {
+    fairness.is_within_limits(enrollment, class, result.rolls[at].seats)
+  }
+
+  claim every ticket, entrant in enrollment.entrants {
+    every at in entrant.choices[..result.missed[ticket]] {
+      fairness.is_fairly_refused(enrollment, enrollment.classes[at], result.rolls[at].seats, ticket)
     }
   }
 
-  Matching { rolls, missed }
+  var matched = Matching {
+    rolls: enrollment.classes.map(class => Roll(class)),
+    missed: List.filled(enrollment.entrants.size, Size(0)),
+  }
+
+  for newcomer in 0..enrollment.entrants.size {
+    invariant matched.is_sound(enrollment) and matched.seats_all(enrollment, newcomer, none)
+
+    var ticket: Size = newcomer
+    loop {
+      invariant ticket <= newcomer
+      invariant matched.is_sound(enrollment) and matched.seats_all(enrollment, newcomer + 1, ticket)
+
+      ticket = matched.apply(enrollment, ticket, proof_only(newcomer + 1)) else break
+    }
+  }
+
+  proof sound_is_fair(enrollment, matched)
+  matched
+}
+
+// Has a learner with no place apply to their next choice, if they have one. Returns the learner who
+// is left without a place by that. The first `started` tickets have joined the matching so far.
+fn Matching.apply(
+  edit self,
+  enrollment: Enrollment,
+  ticket: Size,
+  started: ProofOnly<Size>,
+) -> Size? {
+  proved require ticket < started <= enrollment.entrants.size
+  proved require @is_sound(enrollment) and @seats_all(enrollment, started, ticket)
+  claim @is_sound(enrollment) and @seats_all(enrollment, started, result)
+  claim if result is some(loser) { loser < started }
+
+  entrant = enrollment.entrants[ticket]
+  class = try entrant.choices.get(@missed[ticket])
+  applicant = Applicant(enrollment.classes[class], entrant.groups, ticket)
+  loser = try @rolls[class].consider(applicant)
+  @missed[loser.standing.ticket] += 1
+  loser.standing.ticket
 }

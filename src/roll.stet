@@ -19,13 +19,35 @@ pub data Applicant {
 }
 
 pub fn Applicant.new(class: Class, groups: [Text], ticket: Size) -> Applicant {
+  claim result.standing.ticket == ticket and result.is_from(class, groups)
+
   tier = class.priority.find_where(group => groups.has(group)) else class.priority.size
   var reserves = List<Size>()
   for at, reserve in class.reserves {
+    invariant every own in reserves { own < at and groups.has(class.reserves[own].group) }
+    invariant every done in 0..at {
+      if groups.has(class.reserves[done].group) { reserves.has(done) }
+    }
+
     if groups.has(reserve.group) { reserves.push(at) }
   }
 
   Applicant { standing: Standing { tier, ticket }, reserves }
+}
+
+// This is how a learner who is in these groups applies to the class.
+pub spec fn Applicant.is_from(self, class: Class, groups: [Text]) -> Bool {
+  @standing.tier == tier_of(class, groups)
+    and (every own in @reserves {
+      own < class.reserves.size and groups.has(class.reserves[own].group)
+    })
+    and every at, reserve in class.reserves {
+      if groups.has(reserve.group) { @reserves.has(at) }
+    }
+}
+
+pub spec fn tier_of(class: Class, groups: [Text]) -> Size {
+  class.priority.find_where(group => groups.has(group)) else class.priority.size
 }
 
 // A seat with no reserve is a general one, which anyone may hold. All of the capacity that members
