@@ -66,7 +66,7 @@ pub fn stray_groups(classes: [Class], learners: [Learner]) -> StrayGroups {
 
 // A learner whose choices have been looked up.
 pub data Entrant {
-  row: Size,  // The learner's position in the list that was given.
+  name: Text,
   groups: List<Text>,
   choices: List<Size>,  // Positions in the list of classes.
 }
@@ -77,11 +77,35 @@ pub type Enrollment {
 
   // These are in lottery order. An entrant's position here is called their ticket.
   pub readonly entrants: List<Entrant>,
+  pub readonly tickets: List<Size>,  // Each learner's ticket, in the order that they were given.
+}
+
+pub spec fn Entrant.stands_for(self, learner: Learner, classes: [Class]) -> Bool {
+  @name == learner.name
+    and @groups == learner.groups
+    and are_positions_of(@choices, learner.choices, classes)
+}
+
+pub spec fn are_positions_of(positions: [Size], names: [Text], classes: [Class]) -> Bool {
+  positions.size == names.size
+    and every choice, at in positions { at < classes.size and classes[at].name == names[choice] }
 }
 
 pub fn Enrollment.new(classes: [Class], learners: [Learner], seed: Str) -> Enrollment {
+  // Each learner is entered as they were given, and nobody else is.
+  claim if succeeds { result.classes == classes }
+  claim if succeeds { result.tickets.size == learners.size == result.entrants.size }
+  claim if succeeds { result.tickets.all_distinct(ticket => ticket) }
+  claim if succeeds {
+    every row, ticket in result.tickets {
+      ticket < learners.size and result.entrants[ticket].stands_for(learners[row], classes)
+    }
+  }
+
   var positions = Map<Text, Size>()
   for at, class in classes {
+    invariant every name, found in positions { found < at and classes[found].name == name }
+
     class.check()
     if positions.has(class.name) { fail Problem.repeated_class(class.name) }
     positions[class.name] = at
@@ -91,13 +115,25 @@ pub fn Enrollment.new(classes: [Class], learners: [Learner], seed: Str) -> Enrol
   if names.any(name => name.is_blank()) { fail Problem.unnamed_learner }
   if first_repeat(names) is some(name) { fail Problem.repeated_learner(name) }
 
-  var entrants = List<Entrant>()
-  for row in lottery.draw(names, seed) {
+  order = lottery.draw(names, seed)
+  var entrants = List<Entrant>(), tickets = List.filled(learners.size, Size(0))
+  for ticket, row in order {
+    invariant entrants.size == ticket and tickets.size == learners.size
+    invariant every done, entrant in entrants {
+      tickets[order[done]] == done and entrant.stands_for(learners[order[done]], classes)
+    }
+
     learner = learners[row]
-    entrants.push(Entrant { row, groups: learner.groups, choices: learner.find_choices(positions) })
+    choices = learner.find_choices(positions)
+    entrants.push(Entrant { name: learner.name, groups: learner.groups, choices })
+    tickets[row] = ticket
   }
 
-  Enrollment { classes, entrants }
+  prove every row, ticket in tickets {
+    order.has(row) and ticket < order.size and order[ticket] == row
+  }
+
+  Enrollment { classes, entrants, tickets }
 }
 
 // Returns how many places aren't reserved. The class must have passed the checks.
@@ -116,6 +152,11 @@ fn Class.check(self) {
 }
 
 fn Learner.find_choices(self, positions: Map<Text, Size>) -> List<Size> {
+  claim if succeeds {
+    result.size == @choices.size
+      and every at, class in @choices { positions.get(class) == result[at] }
+  }
+
   if first_repeat(@choices) is some(class) { fail Problem.repeated_choice(@name, class) }
   var found = List<Size>()
   for class in @choices {

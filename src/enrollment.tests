@@ -14,9 +14,10 @@ test "learners are put in lottery order, with their choices looked up" {
   bob = Learner { name: "Bob", groups: ["carer"], choices: ["Yoga", "Art"] }
   enrollment = Enrollment([art, Class { name: "Yoga", capacity: 0 }], [ann, bob], "spring")
   expect enrollment.entrants == [
-    Entrant { row: 1, groups: ["carer"], choices: [1, 0] },
-    Entrant { row: 0, groups: [], choices: [0] },
+    Entrant { name: "Bob", groups: ["carer"], choices: [1, 0] },
+    Entrant { name: "Ann", groups: [], choices: [0] },
   ]
+  expect enrollment.tickets == [1, 0]
 }
 
 test "empty lists, and a class that's all reserved, are accepted" {

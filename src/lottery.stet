@@ -6,6 +6,13 @@ import sha256
 // Names are sorted by the SHA-256 hash of "SEED:NAME", and not shuffled. So anyone can repeat the
 // draw, and adding, removing or moving one name never changes the order of the others.
 pub fn draw(names: [Text], seed: Str) -> List<Size> {
+  claim result.size == names.size and result.all_distinct(at => at)
+  claim every at in result { at < names.size }
+  claim every at in 0..names.size { result.has(at) }
+
   hashes = names.map(name => sha256.sha256("{seed}:{name}"))
-  List.filled_by(names.size, at => Size(at)).sorted_by(at => hashes[at])
+  var order = List.filled_by(names.size, at => Size(at))
+  prove every at in 0..names.size { order[at] == at and order.has(at) }
+  order.sort_by(at => hashes[at])
+  order
 }

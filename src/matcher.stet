@@ -1,6 +1,6 @@
 // The library's entry point: shares out a term's places, and says what each learner got and why.
 import ./enrollment { Class, Enrollment, Learner }
-import ./matching
+import ./matching { Matching }
 import ./reasons { Miss }
 import ./roll { Applicant, Roll }
 
@@ -22,32 +22,61 @@ pub type Place = open | released | reserved(group: Text)
 
 // Returns an outcome for each learner, in the order given. `seed` decides the lottery.
 pub fn assign(classes: [Class], learners: [Learner], seed: Str) -> List<Outcome> {
-  enrollment = Enrollment(classes, learners, seed)
-  matched = matching.run(enrollment)
-
-  var places = List<Place?>.filled(learners.size, none)
-  for at, roll in matched.rolls { record_places(classes[at], roll, edit places) }
-
-  var outcomes = List<(Size, Outcome)>()
-  for ticket, entrant in enrollment.entrants {
-    learner = learners[entrant.row]
-    missed = matched.missed[ticket]
-    placement = places[ticket].map(place => {
-      Placement { class: learner.choices[missed], choice: missed + 1, place }
-    })
-
-    misses = entrant.choices[..missed].map(at => {
-      Miss(classes[at], matched.rolls[at], Applicant(classes[at], learner.groups, ticket))
-    })
-
-    outcome = Outcome { learner: learner.name, lottery_number: ticket + 1, placement, misses }
-    outcomes.push((entrant.row, outcome))
+  // Nobody is left out, and nobody is put in a class that they didn't ask for.
+  claim if succeeds { result.size == learners.size }
+  claim if succeeds {
+    every row, outcome in result {
+      if outcome.placement is some(placement) { learners[row].choices.has(placement.class) }
+    }
   }
 
-  outcomes.sort_by_int(((row, _)) => row)
-  var in_order = List<Outcome>()
-  for (_, outcome) in take outcomes { in_order.push(outcome) }  // `map` would copy them all.
-  in_order
+  // Each learner is told the class that they have in the matching, which is proved to be fair.
+  claim if succeeds {
+    entered = Enrollment(classes, learners, seed)
+    every row, ticket in entered.tickets {
+      result[row].reports(learners[row], matching.run(entered).missed[ticket])
+    }
+  }
+
+  enrollment = Enrollment(classes, learners, seed)
+  matched = matching.run(enrollment)
+  var places = List<Place?>.filled(learners.size, none)
+  for at, roll in matched.rolls { record_places(classes[at], roll, edit places) }
+  enrollment.tickets.map(ticket => outcome_of(enrollment, matched, ticket, places[ticket]))
+}
+
+// The outcome says that the learner missed this many of their choices, and got the next if any.
+pub spec fn Outcome.reports(self, learner: Learner, missed: Int) -> Bool {
+  @learner == learner.name
+    and @misses.size == missed <= learner.choices.size
+    and (every at, miss in @misses { miss.class == learner.choices[at] })
+    and match @placement {
+      some(got) => got.choice == missed + 1 and learner.choices.get(missed) == got.class
+      none => missed == learner.choices.size
+    }
+}
+
+fn outcome_of(enrollment: Enrollment, matched: Matching, ticket: Size, place: Place?) -> Outcome {
+  claim every learner: Learner {
+    if enrollment.entrants[ticket].stands_for(learner, enrollment.classes) {
+      result.reports(learner, matched.missed[ticket])
+    }
+  }
+
+  entrant = enrollment.entrants[ticket]
+  missed = matched.missed[ticket]
+  placement = entrant.choices.get(missed).map(at => Placement {
+    class: enrollment.classes[at].name,
+    choice: missed + 1,
+    place: place else panic("a learner has a seat in the first choice that they didn't miss"),
+  })
+
+  misses = entrant.choices[..missed].map(at => {
+    class = enrollment.classes[at]
+    Miss(class, matched.rolls[at], Applicant(class, entrant.groups, ticket))
+  })
+
+  Outcome { learner: entrant.name, lottery_number: ticket + 1, placement, misses }
 }
 
 // Notes which kind of place each ticket in the class holds. The strongest holders of general seats

@@ -4,8 +4,7 @@ import ./enrollment { Class, Learner, Reserve }
 fn class_lists(classes: [Class], learners: [Learner]) -> List<Text> {
   enrollment = Enrollment(classes, learners, "spring")
   run(enrollment).rolls.map(roll => {
-    rows = roll.seats.map(seat => enrollment.entrants[seat.holder.standing.ticket].row)
-    rows.map(row => learners[row].name).sorted().join(" ")
+    roll.seats.map(seat => enrollment.entrants[seat.holder.standing.ticket].name).sorted().join(" ")
   })
 }
 
