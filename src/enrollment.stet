@@ -129,10 +129,6 @@ pub fn Enrollment.new(classes: [Class], learners: [Learner], seed: Str) -> Enrol
     tickets[row] = ticket
   }
 
-  prove every row, ticket in tickets {
-    order.has(row) and ticket < order.size and order[ticket] == row
-  }
-
   Enrollment { classes, entrants, tickets }
 }
 

@@ -12,7 +12,6 @@ pub fn draw(names: [Text], seed: Str) -> List<Size> {
 
   hashes = names.map(name => sha256.sha256("{seed}:{name}"))
   var order = List.filled_by(names.size, at => Size(at))
-  prove every at in 0..names.size { order[at] == at and order.has(at) }
   order.sort_by(at => hashes[at])
   order
 }

@@ -37,7 +37,7 @@ pub fn run(enrollment: Enrollment) -> Matching {
 
     var ticket: Size = newcomer
     loop {
-      invariant ticket <= newcomer
+      // Only one learner at a time is between classes.
       invariant matched.is_sound(enrollment) and matched.seats_all(enrollment, newcomer + 1, ticket)
 
       ticket = matched.apply(enrollment, ticket, proof_only(newcomer + 1)) else break

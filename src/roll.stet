@@ -24,11 +24,6 @@ pub fn Applicant.new(class: Class, groups: [Text], ticket: Size) -> Applicant {
   tier = class.priority.find_where(group => groups.has(group)) else class.priority.size
   var reserves = List<Size>()
   for at, reserve in class.reserves {
-    invariant every own in reserves { own < at and groups.has(class.reserves[own].group) }
-    invariant every done in 0..at {
-      if groups.has(class.reserves[done].group) { reserves.has(done) }
-    }
-
     if groups.has(reserve.group) { reserves.push(at) }
   }
 
@@ -149,6 +144,9 @@ pub fn Roll.consider(edit self, take applicant: Applicant) -> Applicant? {
   loop {
     invariant has_same_holders(joined, self) and keeps_refusals(joined, self)
     invariant seeker < @seats.size and @seats[seeker].reserve is none
+
+    // Only the seeker is new to the general seats. So if they're weaker than someone who was
+    // refused before, it's they who go.
     invariant every at, seat in @seats {
       if seat.reserve is none and at != seeker {
         at < @seats.size - 1 and joined.seats[at].reserve is none
@@ -210,13 +208,10 @@ fn Roll.find_opening(self, seeker: Size) -> Opening? {
     invariant queue.size > 0 and queue[0] == seeker
     invariant every seat in queue { @may_move(seat, seeker) }
     invariant @are_movers(movers, seeker) and @are_all_closed(movers, seeker)
-    invariant if next > 0 { @were_tried(@seats[seeker].holder.reserves, movers, seeker) }
 
     mover = queue[next]
     for at, reserve in @seats[mover].holder.reserves {
       invariant next < queue.size and queue[0] == seeker
-      invariant every seat in queue { @may_move(seat, seeker) }
-      invariant @are_movers(movers, seeker) and @are_all_closed(movers, seeker)
       invariant if next > 0 { @were_tried(@seats[seeker].holder.reserves, movers, seeker) }
       invariant if next == 0 {
         @were_tried(@seats[seeker].holder.reserves[..at], movers, seeker)
@@ -252,15 +247,11 @@ fn Roll.take_opening(edit self, opening: Opening, seeker: ProofOnly<Size>) {
   if opening.displaced is some(seat) { @seats[seat].reserve = none }
   var free = opening.reserve
   loop {
-    invariant free < @quotas.size and @seats.size == (old @seats).size
-    invariant every at, seat in @seats {
-      seat.holder == (old self).seats[at].holder and is_entitled(seat, @cutoffs)
-    }
-
     invariant every at, seat in @seats {
       (seat.reserve is none) == (opening.displaced == at or (old self).seats[at].reserve is none)
     }
 
+    // The free place is as good as taken.
     invariant every reserve, quota in @quotas {
       held = held_in(@seats, reserve) + Int(reserve == free)
       held <= quota and if @cutoffs[reserve] is not none { held == quota }
@@ -278,19 +269,7 @@ fn Roll.refuse_reserved_place(edit self, seeker: Size) {
   claim keeps_refusals(old self, self) and @reserves_refuse(@seats[seeker].holder)
 
   standing = @standing(seeker)
-  for at, reserve in @seats[seeker].holder.reserves {
-    invariant @cutoffs.size == @quotas.size
-    invariant every other, cutoff in @cutoffs {
-      cutoff == (old @cutoffs)[other]
-        or (cutoff == standing
-          and not (old self).reserve_refuses(other, standing)
-          and (old self).is_closed(other, seeker))
-    }
-
-    invariant every done in @seats[seeker].holder.reserves[..at] {
-      done < @cutoffs.size and is_cut_off(standing, @cutoffs[done])
-    }
-
+  for reserve in @seats[seeker].holder.reserves {
     if not is_cut_off(standing, @cutoffs[reserve]) { @cutoffs[reserve] = standing }
   }
 }

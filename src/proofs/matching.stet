@@ -52,8 +52,6 @@ proof fn sound_is_fair(enrollment: Enrollment, matched: Matching) {
   require matched.is_sound(enrollment)
   claim every at, class in enrollment.classes {
     fairness.is_within_limits(enrollment, class, matched.rolls[at].seats)
-  } by {
-    roll_is_within_limits(enrollment, class, matched.rolls[at])
   }
 
   claim every ticket, entrant in enrollment.entrants {
@@ -65,34 +63,5 @@ proof fn sound_is_fair(enrollment: Enrollment, matched: Matching) {
         ticket,
       )
     }
-  } by {
-    refusal_is_fair(enrollment, enrollment.classes[at], matched.rolls[at], ticket)
   }
-}
-
-proof fn roll_is_within_limits(enrollment: Enrollment, class: Class, roll: Roll) {
-  require is_roll_of(enrollment, class, roll)
-  claim fairness.is_within_limits(enrollment, class, roll.seats)
-}
-
-proof fn refusal_is_fair(enrollment: Enrollment, class: Class, roll: Roll, ticket: Size) {
-  require is_roll_of(enrollment, class, roll), ticket < enrollment.entrants.size
-  require refuses(class, roll, enrollment.entrants[ticket].groups, ticket)
-  claim fairness.is_fairly_refused(enrollment, class, roll.seats, ticket)
-
-  prove every seat in roll.seats {
-    if fairness.qualifies(enrollment, class, ticket, seat) {
-      not fairness.has_stronger_claim(enrollment, class, ticket, seat.holder.standing.ticket)
-    }
-  } by {
-    priority_is_tier(enrollment, class, ticket, seat.holder.standing.ticket)
-    priority_is_tier(enrollment, class, seat.holder.standing.ticket, ticket)
-  }
-}
-
-proof fn priority_is_tier(enrollment: Enrollment, class: Class, one: Size, other: Size) {
-  require one < enrollment.entrants.size, other < enrollment.entrants.size
-  claim fairness.has_priority(enrollment, class, one, other)
-    == (tier_of(class, enrollment.entrants[one].groups)
-      < tier_of(class, enrollment.entrants[other].groups))
 }

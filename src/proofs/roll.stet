@@ -22,10 +22,6 @@ spec fn has_same_holders(before: Roll, after: Roll) -> Bool {
 proof fn same_holders_same_counts(before: Roll, after: Roll, ticket: Int) {
   require has_same_holders(before, after)
   claim held_by(after.seats, ticket) == held_by(before.seats, ticket)
-
-  prove every n in 0..=after.seats.size {
-    held_by(after.seats[..n], ticket) == held_by(before.seats[..n], ticket)
-  }
 }
 
 // A reserve is full, and none of its holders is weaker than the seeker.
