@@ -16,3 +16,15 @@ SPEC.md leaves these to the builder, or is silent. Each has an answer for now, w
 5. A reserved place goes to someone outside its group only if no member who wants it can be fitted in.
 6. The same classes, learners and seed always give the same result, in whatever order they're listed.
 7. Every learner is told their result, and the true reason for each better choice that they missed.
+
+## Other rules
+- Names of learners, classes and groups must match exactly, including their case. The command trims the spaces around them.
+- These are refused: a class or learner with no name or a repeated one, a choice that's unknown or repeated, a group that's repeated in one class's priorities or in its reserves, and reserves that add up to more than the capacity.
+- A class may have no places, and a learner may make no choices. A reserved group needn't be a priority group.
+- A learner in several priority groups stands in the best of them.
+- Among those who have no reserved place, the strongest are said to have the open places, and the rest the released ones.
+- The order of a class's reserves never changes who gets in, but it can change which reserve a learner in two groups is said to use.
+- An explanation counts the learners who came first, and never names them.
+- The files are UTF-8, with commas between cells. Every column is required, even if it's empty. Headings may be in any order or case, and other columns and empty rows are ignored.
+- In the files, a name of a class or a group can't have a semicolon, and a reserved group's can't have `=`.
+- `assign` lists learners in the order given, and puts a `'` before a cell that a spreadsheet would run as a formula.
