@@ -1,5 +1,6 @@
 // A term's classes and learners, and the checks that they pass before any place is given out.
 import ./lottery
+import ./promises
 
 pub data Class {
   name: Text,
@@ -92,6 +93,8 @@ pub spec fn are_positions_of(positions: [Size], names: [Text], classes: [Class])
 }
 
 pub fn Enrollment.new(classes: [Class], learners: [Learner], seed: Str) -> Enrollment {
+  claim succeeds == promises.are_valid(classes, learners)
+
   // Each learner is entered as they were given, and nobody else is.
   claim if succeeds { result.classes == classes }
   claim if succeeds { result.tickets.size == learners.size == result.entrants.size }
@@ -105,6 +108,9 @@ pub fn Enrollment.new(classes: [Class], learners: [Learner], seed: Str) -> Enrol
   var positions = Map<Text, Size>()
   for at, class in classes {
     invariant every name, found in positions { found < at and classes[found].name == name }
+    invariant every done in 0..at {
+      promises.is_valid_class(classes[done]) and positions.get(classes[done].name) == done
+    }
 
     class.check()
     if positions.has(class.name) { fail Problem.repeated_class(class.name) }
@@ -123,6 +129,8 @@ pub fn Enrollment.new(classes: [Class], learners: [Learner], seed: Str) -> Enrol
       tickets[order[done]] == done and entrant.stands_for(learners[order[done]], classes)
     }
 
+    invariant every done in 0..ticket { promises.is_valid_learner(learners[order[done]], classes) }
+
     learner = learners[row]
     choices = learner.find_choices(positions)
     entrants.push(Entrant { name: learner.name, groups: learner.groups, choices })
@@ -138,6 +146,8 @@ pub fn Class.open_places(self) -> Size { Size(@capacity - @reserved_places()) }
 fn Class.reserved_places(self) -> i128 { @reserves.sum(reserve => i128(reserve.places)) }
 
 fn Class.check(self) {
+  claim succeeds == promises.is_valid_class(self)
+
   if @name.is_blank() { fail Problem.unnamed_class }
   if first_repeat(@priority) is some(group) { fail Problem.repeated_priority(@name, group) }
   if first_repeat(@reserves.map(reserve => reserve.group)) is some(group) {
@@ -148,6 +158,8 @@ fn Class.check(self) {
 }
 
 fn Learner.find_choices(self, positions: Map<Text, Size>) -> List<Size> {
+  claim succeeds
+    == (@choices.all_distinct(class => class) and every class in @choices { positions.has(class) })
   claim if succeeds {
     result.size == @choices.size
       and every at, class in @choices { positions.get(class) == result[at] }
@@ -163,6 +175,8 @@ fn Learner.find_choices(self, positions: Map<Text, Size>) -> List<Size> {
 }
 
 fn first_repeat(names: [Text]) -> Text? {
+  claim (result is none) == names.all_distinct(name => name)
+
   var seen = Set<Text>()
   for name in names {
     if not seen.add(name) { return name }

@@ -1,6 +1,7 @@
 // The library's entry point: shares out a term's places, and says what each learner got and why.
 import ./enrollment { Class, Enrollment, Learner }
 import ./matching { Matching }
+import ./promises
 import ./reasons { Miss }
 import ./roll { Applicant, Roll }
 
@@ -22,6 +23,9 @@ pub type Place = open | released | reserved(group: Text)
 
 // Returns an outcome for each learner, in the order given. `seed` decides the lottery.
 pub fn assign(classes: [Class], learners: [Learner], seed: Str) -> List<Outcome> {
+  // Valid lists are always accepted, and no others are.
+  claim succeeds == promises.are_valid(classes, learners)
+
   // Nobody is left out, and nobody is put in a class that they didn't ask for.
   claim if succeeds { result.size == learners.size }
   claim if succeeds {
