@@ -105,6 +105,18 @@ pub fn Enrollment.new(classes: [Class], learners: [Learner], seed: Str) -> Enrol
     }
   }
 
+  // The tickets are in the order of the learners' hashes.
+  claim if succeeds {
+    every one, first in result.tickets {
+      every other, second in result.tickets {
+        if first < second {
+          promises.lottery_hash(seed, learners[one].name)
+            <= promises.lottery_hash(seed, learners[other].name)
+        }
+      }
+    }
+  }
+
   var positions = Map<Text, Size>()
   for at, class in classes {
     invariant every name, found in positions { found < at and classes[found].name == name }

@@ -34,11 +34,15 @@ pub fn assign(classes: [Class], learners: [Learner], seed: Str) -> List<Outcome>
     }
   }
 
-  // Each learner is told the class that they have in the matching, which is proved to be fair.
+  claim if succeeds { promises.follows_lottery(learners, seed, result) }
+
+  // Each learner is told the class that they have in the matching, which is proved to be fair, and
+  // the lottery number that broke its ties.
   claim if succeeds {
     entered = Enrollment(classes, learners, seed)
     every row, ticket in entered.tickets {
       result[row].reports(learners[row], matching.run(entered).missed[ticket])
+        and result[row].lottery_number == ticket + 1
     }
   }
 
@@ -61,6 +65,7 @@ pub spec fn Outcome.reports(self, learner: Learner, missed: Int) -> Bool {
 }
 
 fn outcome_of(enrollment: Enrollment, matched: Matching, ticket: Size, place: Place?) -> Outcome {
+  claim result.lottery_number == ticket + 1
   claim every learner: Learner {
     if enrollment.entrants[ticket].stands_for(learner, enrollment.classes) {
       result.reports(learner, matched.missed[ticket])
