@@ -2,7 +2,7 @@ import random
 import ./enrollment { Problem }
 import ./model
 import ./reasons { OwnReserve, Rivals }
-import ./samples { Term, random_term, some_of, spring_term }
+import ./samples { Term, mixed_terms, random_term, some_of, spring_term }
 
 fn outcomes_of(term: Term) -> List<Outcome> { assign(term.classes, term.learners, term.seed) }
 
@@ -85,8 +85,7 @@ fn expect_fairly_refused(learner: Learner, lottery_number: Int, class: Class, ho
 }
 
 test "the outcomes are stable, and nothing is overfilled" {
-  for seed in 0..2000 {
-    term = random_term(seed)
+  for term in mixed_terms(2000) {
     outcomes = outcomes_of(term)
     for class in term.classes {
       holders = holders_of(class, term, outcomes)
@@ -131,8 +130,7 @@ fn expected_miss(learner: Learner, class: Class, holders: [Holder]) -> Miss {
 }
 
 test "each better choice has a reason, which agrees with the other learners' outcomes" {
-  for seed in 0..1000 {
-    term = random_term(seed)
+  for term in mixed_terms(1000) {
     outcomes = outcomes_of(term)
     for row, learner in term.learners {
       expect outcomes[row].misses == preferred_choices(learner, outcomes[row]).map(name => {
@@ -144,10 +142,18 @@ test "each better choice has a reason, which agrees with the other learners' out
 }
 
 test "the order of the lists doesn't matter" {
-  for seed in 0..500 {
-    term = random_term(seed)
+  var rng = random.new(0)
+  for term in mixed_terms(500) {
+    outcomes = outcomes_of(term)
     backward = Term { ..term, classes: term.classes.reversed(), learners: term.learners.reversed() }
-    expect outcomes_of(backward).reversed() == outcomes_of(term)
+    expect outcomes_of(backward).reversed() == outcomes
+
+    var shuffled = copy term
+    rng.shuffle(edit shuffled.classes)
+    rng.shuffle(edit shuffled.learners)
+    for edit learner in shuffled.learners { rng.shuffle(edit learner.groups) }
+    expect outcomes_of(shuffled).sorted_by(outcome => outcome.lottery_number)
+      == outcomes.sorted_by(outcome => outcome.lottery_number)
   }
 }
 
@@ -168,6 +174,57 @@ test "the outcomes match a plain model's" {
     drawn = List.filled_by(outcomes.size, row => row).sorted_by(row => outcomes[row].lottery_number)
     expect drawn.map(row => outcomes[row].placement.map(seated))
       == model.assign(term.classes, drawn.map(row => term.learners[row]))
+  }
+}
+
+test "the order of a class's reserves changes nobody's class or kind of place" {
+  var rng = random.new(0)
+  for term in mixed_terms(1000) {
+    var shuffled = copy term
+    for edit class in shuffled.classes { rng.shuffle(edit class.reserves) }
+    expect outcomes_of(shuffled).map(outcome => outcome.placement.map(seated))
+      == outcomes_of(term).map(outcome => outcome.placement.map(seated))
+  }
+}
+
+// The model tries every seating, which is too slow for a tangled term. This goes by Hall's theorem:
+// members can all be seated unless some set of reserves has fewer places than there are members who
+// qualify for nothing else. A set is a mask, with a bit for each reserve.
+fn first_who_fit(class: Class, queue: [Learner]) -> List<Bool> {
+  var room = List.filled(1 << class.reserves.size, 0), fits = List<Bool>()
+  for set, edit places in room {
+    for at, reserve in class.reserves { places += reserve.places * ((set >> at) & 1) }
+  }
+
+  for learner in queue {
+    var own = 0
+    for at, reserve in class.reserves { own += Int(learner.groups.has(reserve.group)) << at }
+    sets = List.filled_by(room.size, set => set).filter(set => set & own == own)
+    can_fit = sets.all(set => room[set] > 0)
+    if can_fit {
+      for set in sets { room[set] -= 1 }
+    }
+
+    fits.push(can_fit)
+  }
+
+  fits
+}
+
+test "reserved places go to the strongest members who can be fitted in" {
+  for term in mixed_terms(2000) {
+    outcomes = outcomes_of(term)
+    for class in term.classes {
+      got = outcomes.map(outcome => outcome.placement?.class == class.name)
+      queue = List
+        .filled_by(outcomes.size, row => row)
+        .filter(
+          row => got[row] or preferred_choices(term.learners[row], outcomes[row]).has(class.name)
+        )
+        .sorted_by(row => (tier_of(term.learners[row], class), outcomes[row].lottery_number))
+      expect queue.map(row => got[row] and outcomes[row].placement?.place is some(:reserved(_)))
+        == first_who_fit(class, queue.map(row => term.learners[row]))
+    }
   }
 }
 

@@ -73,3 +73,16 @@ test "several learners change reserves, to displace the weakest member" {
 test "a learner in two groups uses only one place" {
   expect turned_away(reserving(["a", "b"], 2), [(0, []), (1, ["a", "b"]), (2, [])]) == [2]
 }
+
+test "a chain of moves can run through every reserve, to the only free place" {
+  groups = List.filled_by(40, at => "group {at}")
+  var applicants: List<(Size, List<Text>)> = [(0, [])]
+  for at in 1..40 { applicants.push((at, copy groups[at - 1..=at])) }
+  applicants += [(40, [groups[0]]), (41, [groups[0]])]
+  expect turned_away(reserving(groups, 40), applicants) == [0, 41]
+}
+
+test "a reserve that has refused someone still gives up a member who can move elsewhere" {
+  applicants: List<(Size, List<Text>)> = [(2, ["a"]), (3, ["a"]), (0, []), (1, ["a", "b"])]
+  expect turned_away(reserving(["a", "b"], 2), applicants) == [3, 0]
+}

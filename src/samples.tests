@@ -53,6 +53,47 @@ pub fn random_term(seed: Int) -> Term {
   Term { classes, learners, seed: "{seed}" }
 }
 
+// Returns a larger term, with up to eight reserves in a class and five places in each. Most
+// learners are in two neighboring groups, so letting one in can take a long chain of moves between
+// reserves.
+fn tangled_term(seed: Int) -> Term {
+  var rng = random.new(seed)
+  groups = List.filled_by(4 + rng.below(5), at => "group {at}")
+  class_names = List.filled_by(1 + rng.below(2), at => "class {at}")
+  most_places = 1 + rng.below(5)
+
+  var classes = List<Class>()
+  for name in class_names {
+    var reserves = List<Reserve>()
+    for group in groups {
+      reserves.push(Reserve { group, places: 1 + rng.below(most_places) })
+    }
+
+    rng.shuffle(edit reserves)
+    capacity = reserves.sum(reserve => reserve.places) + rng.below(3)
+    classes.push(Class { name, capacity, priority: some_of(groups, edit rng), reserves })
+  }
+
+  var learners = List<Learner>()
+  for at in 0..classes.sum(class => class.capacity) * 3 / 2 {
+    // The first groups are the most crowded, so the last ones often have places to release.
+    first = min(rng.below(groups.size), rng.below(groups.size))
+    var own = copy groups[first..].first_items([0, 1, 2, 2, 2, 2][rng.below(6)])
+    if rng.below(10) == 0 { own.push(groups[rng.below(groups.size)]) }
+    var choices = copy class_names
+    rng.shuffle(edit choices)
+    learners.push(Learner { name: "learner {at}", groups: own, choices })
+  }
+
+  Term { classes, learners, seed: "{seed}" }
+}
+
+// Returns `count` small terms, and a tenth as many tangled ones.
+pub fn mixed_terms(count: Size) -> List<Term> {
+  List.filled_by(count, seed => random_term(seed))
+    + List.filled_by(count / 10, seed => tangled_term(seed))
+}
+
 // Returns some of the names, in a random order.
 pub fn some_of(names: [Text], edit rng: random.Rng) -> List<Text> {
   var chosen = copy names
