@@ -100,6 +100,10 @@ pub fn Enrollment.new(classes: [Class], learners: [Learner], seed: Str) -> Enrol
   claim if succeeds { result.tickets.size == learners.size == result.entrants.size }
   claim if succeeds { result.tickets.all_distinct(ticket => ticket) }
   claim if succeeds {
+    every ticket in 0..learners.size { result.tickets.has(ticket) }
+  }
+
+  claim if succeeds {
     every row, ticket in result.tickets {
       ticket < learners.size and result.entrants[ticket].stands_for(learners[row], classes)
     }

@@ -1,9 +1,13 @@
 // The library's entry point: shares out a term's places, and says what each learner got and why.
 import ./enrollment { Class, Enrollment, Learner }
+import ./fairness
 import ./matching { Matching }
-import ./promises
+import ./promises { Candidate }
+import ./proofs/counting
 import ./reasons { Miss }
-import ./roll { Applicant, Roll }
+import ./roll { Applicant, Roll, Seat, held_in }
+
+part proofs/matcher
 
 pub data Outcome {
   learner: Text,
@@ -36,6 +40,14 @@ pub fn assign(classes: [Class], learners: [Learner], seed: Str) -> List<Outcome>
 
   claim if succeeds { promises.follows_lottery(learners, seed, result) }
 
+  // These go by the kind of place that each outcome reports.
+  claim if succeeds {
+    every class in classes {
+      all = promises.candidates(class, learners, result)
+      promises.keeps_limits(class, all) and promises.releases_last(class, all)
+    }
+  }
+
   // Each learner is told the class that they have in the matching, which is proved to be fair, and
   // the lottery number that broke its ties.
   claim if succeeds {
@@ -48,9 +60,19 @@ pub fn assign(classes: [Class], learners: [Learner], seed: Str) -> List<Outcome>
 
   enrollment = Enrollment(classes, learners, seed)
   matched = matching.run(enrollment)
-  var places = List<Place?>.filled(learners.size, none)
-  for at, roll in matched.rolls { record_places(classes[at], roll, edit places) }
-  enrollment.tickets.map(ticket => outcome_of(enrollment, matched, ticket, places[ticket]))
+  places = find_places(enrollment, matched)
+  outcomes =
+    enrollment.tickets.map(ticket => outcome_of(enrollment, matched, ticket, places[ticket]))
+  spec run = Run { learners, enrollment, matched, places, outcomes }
+  prove run.is_complete()
+  prove every at, class in classes {
+    all = promises.candidates(class, learners, outcomes)
+    promises.keeps_limits(class, all) and promises.releases_last(class, all)
+  } by {
+    keeps_promises(run, at)
+  }
+
+  outcomes
 }
 
 // The outcome says that the learner missed this many of their choices, and got the next if any.
@@ -66,6 +88,7 @@ pub spec fn Outcome.reports(self, learner: Learner, missed: Int) -> Bool {
 
 fn outcome_of(enrollment: Enrollment, matched: Matching, ticket: Size, place: Place?) -> Outcome {
   claim result.lottery_number == ticket + 1
+  claim if result.placement is some(got) { place == got.place }
   claim every learner: Learner {
     if enrollment.entrants[ticket].stands_for(learner, enrollment.classes) {
       result.reports(learner, matched.missed[ticket])
@@ -88,11 +111,64 @@ fn outcome_of(enrollment: Enrollment, matched: Matching, ticket: Size, place: Pl
   Outcome { learner: entrant.name, lottery_number: ticket + 1, placement, misses }
 }
 
+// Returns the kind of place that each ticket holds.
+fn find_places(enrollment: Enrollment, matched: Matching) -> List<Place?> {
+  proved require matched.is_sound(enrollment)
+    and fairness.gives_one_class_at_most(enrollment, matched)
+  claim result.size == enrollment.entrants.size
+  claim every at, roll in matched.rolls { names_places(enrollment.classes[at], roll.seats, result) }
+
+  var places = List<Place?>.filled(enrollment.entrants.size, none)
+  for at, roll in matched.rolls {
+    invariant places.size == enrollment.entrants.size
+    invariant every done in 0..at {
+      names_places(enrollment.classes[done], matched.rolls[done].seats, places)
+    }
+
+    spec before = places
+    proof seats_its_own(enrollment, matched, at)
+    record_places(enrollment.classes[at], roll, edit places)
+    prove every done in 0..at {
+      names_places(enrollment.classes[done], matched.rolls[done].seats, places)
+    } by {
+      seats_its_own(enrollment, matched, done)
+      keeps_names(enrollment.classes[done], matched.rolls[done].seats, before, places)
+    }
+  }
+
+  places
+}
+
 // Notes which kind of place each ticket in the class holds. The strongest holders of general seats
 // have the open places, and the rest have the released ones.
 fn record_places(class: Class, roll: Roll, edit places: [Place?]) {
+  proved require roll.seats.all_distinct(ticket_of)
+  claim names_places(class, roll.seats, places)
+  claim every ticket, place in places {
+    place == (old places)[ticket] or any seat in roll.seats { ticket_of(seat) == ticket }
+  }
+
   var open_left = class.open_places()
-  for seat in roll.seats.sorted_by(seat => seat.holder.standing) {
+  queue = roll.seats.sorted_by(seat => seat.holder.standing)
+  prove queue.all_distinct(ticket_of)
+  for done, seat in queue {
+    invariant places.size == (old places).size
+    invariant every i in 0..done { is_kind_of(class, queue[i], place_of(queue[i], places)) }
+    invariant open_left
+      == max(0, promises.unreserved(class) - queue[..done].count(other => other.reserve is none))
+    invariant queue[..done].count(other => place_of(other, places) is some(:open))
+      == promises.unreserved(class) - open_left
+    invariant every i in 0..done {
+      if place_of(queue[i], places) is some(:released) {
+        open_left == 0
+          and every later in i..done { place_of(queue[later], places) is not some(:open) }
+      }
+    }
+
+    invariant every ticket, place in places {
+      place == (old places)[ticket] or any other in roll.seats { ticket_of(other) == ticket }
+    }
+
     edit place = places[seat.holder.standing.ticket]
     if seat.reserve is some(reserve) {
       place = :reserved(class.reserves[reserve].group)

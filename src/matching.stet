@@ -15,6 +15,7 @@ pub data Matching {
 }
 
 pub fn run(enrollment: Enrollment) -> Matching {
+  claim result.is_sound(enrollment)
   claim fairness.gives_one_class_at_most(enrollment, result)
   claim result.rolls.size == enrollment.classes.size
   claim every at, class in enrollment.classes {

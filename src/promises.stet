@@ -2,7 +2,7 @@
 // the outcomes that it returns, and share none of its code.
 import sha256
 import ./enrollment { Class, Learner }
-import ./matcher { Outcome }
+import ./matcher { Outcome, Place }
 
 // The lists have none of the mistakes that NOTES.md says are refused.
 pub spec fn are_valid(classes: [Class], learners: [Learner]) -> Bool {
@@ -43,4 +43,81 @@ pub spec fn follows_lottery(learners: [Learner], seed: Str, outcomes: [Outcome])
 
 pub spec fn lottery_hash(seed: Str, name: Str) -> [u8; 32] {
   sha256.sha256_of(seed.bytes + [':'] + name.bytes)
+}
+
+// What the lists and the outcomes say of one learner, as far as it concerns one class.
+pub spec data Candidate {
+  groups: List<Text>,
+  lottery_number: Int,
+  place: Place?,  // Their kind of place, if they're in this class.
+  missed: Bool,   // They'd rather have had this class than their result.
+}
+
+// Returns every learner, in the order given, whether or not they chose the class.
+pub spec fn candidates(class: Class, learners: [Learner], outcomes: [Outcome]) -> [Candidate] {
+  range_list(0, min(learners.size, outcomes.size))
+    .map(row => candidate(class, learners[row], outcomes[row]))
+}
+
+pub spec fn candidate(class: Class, learner: Learner, outcome: Outcome) -> Candidate {
+  Candidate {
+    groups: learner.groups,
+    lottery_number: outcome.lottery_number,
+    place: if outcome.placement is some(got) and got.class == class.name {
+      got.place
+    } else {
+      none
+    },
+    missed: any miss in outcome.misses { miss.class == class.name },
+  }
+}
+
+// Neither the class nor any kind of place is overfilled, and only members have reserved places.
+pub spec fn keeps_limits(class: Class, all: [Candidate]) -> Bool {
+  all.count(one => one.place is not none) <= class.capacity
+    and all.count(one => one.place is some(:open)) <= unreserved(class)
+    and (every reserve in class.reserves {
+      all.count(one => one.uses_reserve(reserve.group)) <= reserve.places
+    })
+    and every one in all {
+      if one.place is some(:reserved(group)) {
+        one.groups.has(group) and any reserve in class.reserves { reserve.group == group }
+      }
+    }
+}
+
+// A place is only called released if the open ones are all held, and by stronger learners.
+pub spec fn releases_last(class: Class, all: [Candidate]) -> Bool {
+  every one in all {
+    if one.place is some(:released) {
+      all.count(other => other.place is some(:open)) == unreserved(class) and every other in all {
+        if other.place is some(:open) { other.comes_before(one, class) }
+      }
+    }
+  }
+}
+
+pub spec fn unreserved(class: Class) -> Int {
+  class.capacity - class.reserves.sum(reserve => reserve.places)
+}
+
+pub spec fn Candidate.uses_reserve(self, group: Text) -> Bool {
+  @place is some(:reserved(held)) and held == group
+}
+
+pub spec fn Candidate.comes_before(self, other: Candidate, class: Class) -> Bool {
+  @has_priority_over(other, class) or @wins_tie_with(other, class)
+}
+
+// They're in a priority group, and the other is in neither that group nor any above it.
+pub spec fn Candidate.has_priority_over(self, other: Candidate, class: Class) -> Bool {
+  any at, group in class.priority {
+    @groups.has(group) and every above in 0..=at { not other.groups.has(class.priority[above]) }
+  }
+}
+
+pub spec fn Candidate.wins_tie_with(self, other: Candidate, class: Class) -> Bool {
+  not @has_priority_over(other, class)
+    and not other.has_priority_over(self, class)
+    and @lottery_number < other.lottery_number
 }

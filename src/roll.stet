@@ -105,6 +105,13 @@ pub spec fn Roll.is_settled(self) -> Bool {
   }
 }
 
+pub spec fn Roll.belongs_to(self, class: Class) -> Bool {
+  @is_settled()
+    and @capacity == class.capacity
+    and @quotas.size == class.reserves.size
+    and every at, reserve in class.reserves { @quotas[at] == reserve.places }
+}
+
 pub fn Roll.new(class: Class) -> Roll {
   claim result.seats.is_empty() and result.capacity == class.capacity
   claim result.quotas == class.reserves.map(reserve => reserve.places)

@@ -2,7 +2,7 @@
 part of matching
 
 // Every roll belongs to its class, and every choice that a learner missed still refuses them.
-spec fn Matching.is_sound(self, enrollment: Enrollment) -> Bool {
+pub spec fn Matching.is_sound(self, enrollment: Enrollment) -> Bool {
   @rolls.size == enrollment.classes.size
     and @missed.size == enrollment.entrants.size
     and (every at, roll in @rolls { is_roll_of(enrollment, enrollment.classes[at], roll) })
@@ -29,10 +29,7 @@ spec fn Matching.seats_all(self, enrollment: Enrollment, started: Int, waiting: 
 }
 
 spec fn is_roll_of(enrollment: Enrollment, class: Class, roll: Roll) -> Bool {
-  roll.is_settled()
-    and roll.capacity == class.capacity
-    and roll.quotas.size == class.reserves.size
-    and (every at, reserve in class.reserves { roll.quotas[at] == reserve.places })
+  roll.belongs_to(class)
     and every seat in roll.seats { is_application(enrollment, class, seat.holder) }
 }
 

@@ -1,0 +1,247 @@
+// Why the outcomes keep the promises, given that the matching is fair.
+part of matcher
+
+spec fn ticket_of(seat: Seat) -> Int { seat.holder.standing.ticket }
+
+spec fn place_of(seat: Seat, places: [Place?]) -> Place? { places.get(ticket_of(seat)) else none }
+
+// `places` has the right kind of place for each of these seats, under its holder's ticket.
+spec fn names_places(class: Class, seats: [Seat], places: [Place?]) -> Bool {
+  (every seat in seats { is_kind_of(class, seat, place_of(seat, places)) })
+    and seats.count(seat => place_of(seat, places) is some(:open))
+      == min(promises.unreserved(class), seats.count(seat => seat.reserve is none))
+    and every seat in seats {
+      every other in seats {
+        if place_of(seat, places) is some(:open) and place_of(other, places) is some(:released) {
+          seat.holder.standing < other.holder.standing
+        }
+      }
+    }
+}
+
+spec fn is_kind_of(class: Class, seat: Seat, place: Place?) -> Bool {
+  match seat.reserve {
+    some(at) => at < class.reserves.size
+      and place is some(:reserved(group))
+      and group == class.reserves[at].group
+    none => place is some(:open | :released)
+  }
+}
+
+proof fn keeps_names(class: Class, seats: [Seat], before: [Place?], after: [Place?]) {
+  require names_places(class, seats, before)
+  require every seat in seats { place_of(seat, after) == place_of(seat, before) }
+  claim names_places(class, seats, after)
+}
+
+// The ticket's first choice that they didn't miss is the class at `at`.
+spec fn ends_in(enrollment: Enrollment, matched: Matching, ticket: Int, at: Int) -> Bool {
+  0 <= ticket < enrollment.entrants.size
+    and ticket < matched.missed.size
+    and enrollment.entrants[ticket].choices.get(matched.missed[ticket]) is some(choice)
+    and choice == at
+}
+
+// A class has one seat for each learner who ends in it, and no others.
+proof fn seats_its_own(enrollment: Enrollment, matched: Matching, at: Int) {
+  require matched.is_sound(enrollment) and fairness.gives_one_class_at_most(enrollment, matched)
+  require 0 <= at < matched.rolls.size
+
+  spec seats = matched.rolls[at].seats
+  claim seats.all_distinct(ticket_of)
+  claim every seat in seats { ends_in(enrollment, matched, ticket_of(seat), at) }
+  claim every ticket in 0..enrollment.entrants.size {
+    if ends_in(enrollment, matched, ticket, at) {
+      any seat in seats { ticket_of(seat) == ticket }
+    }
+  }
+}
+
+// All that a call of `assign` works out.
+spec data Run {
+  learners: List<Learner>,
+  enrollment: Enrollment,
+  matched: Matching,
+  places: List<Place?>,
+  outcomes: List<Outcome>,
+}
+
+// This gathers what each stage claims.
+spec fn Run.is_complete(self) -> Bool {
+  classes = @enrollment.classes
+  tickets = @enrollment.tickets
+  promises.are_valid(classes, @learners)
+    and @matched.is_sound(@enrollment)
+    and fairness.gives_one_class_at_most(@enrollment, @matched)
+    and @learners.size
+      == tickets.size
+      == @enrollment.entrants.size
+      == @places.size
+      == @outcomes.size
+    and tickets.all_distinct(ticket => ticket)
+    and (every ticket in 0..tickets.size { tickets.has(ticket) })
+    and (every at, roll in @matched.rolls { names_places(classes[at], roll.seats, @places) })
+    and every row, ticket in tickets {
+      ticket < tickets.size
+        and @enrollment.entrants[ticket].stands_for(@learners[row], classes)
+        and @outcomes[row].reports(@learners[row], @matched.missed[ticket])
+        and @outcomes[row].lottery_number == ticket + 1
+        and if @outcomes[row].placement is some(got) { @places[ticket] == got.place }
+    }
+}
+
+spec fn row_of(seat: Seat, all: [Candidate]) -> Int {
+  all.find_where(one => one.lottery_number == ticket_of(seat) + 1) else -1
+}
+
+// The candidates who have a place are the holders of these seats, one each.
+spec fn shows_seats(class: Class, seats: [Seat], places: [Place?], all: [Candidate]) -> Bool {
+  seats.all_distinct(ticket_of)
+    and names_places(class, seats, places)
+    and (every seat in seats {
+      row = row_of(seat, all)
+      0 <= row < all.size
+        and all[row].lottery_number == ticket_of(seat) + 1
+        and all[row].place == place_of(seat, places)
+        and seat.holder.is_from(class, all[row].groups)
+    })
+    and every row, one in all {
+      if one.place is not none {
+        any seat in seats { row_of(seat, all) == row }
+      }
+    }
+}
+
+proof fn outcomes_show_seats(run: Run, at: Int) {
+  require run.is_complete(), 0 <= at < run.enrollment.classes.size
+
+  spec class = run.enrollment.classes[at]
+  spec all = promises.candidates(class, run.learners, run.outcomes)
+  spec seats = run.matched.rolls[at].seats
+  claim shows_seats(class, seats, run.places, all)
+
+  seats_its_own(run.enrollment, run.matched, at)
+  prove all.size == run.learners.size
+  prove every row, ticket in run.enrollment.tickets {
+    all[row].lottery_number == ticket + 1
+      and all[row].groups == run.enrollment.entrants[ticket].groups
+  }
+
+  prove every row, ticket in run.enrollment.tickets {
+    all[row].place
+      == if ends_in(run.enrollment, run.matched, ticket, at) { run.places[ticket] } else { none }
+  }
+
+  prove every seat in seats {
+    every row, ticket in run.enrollment.tickets {
+      (row_of(seat, all) == row) == (ticket == ticket_of(seat))
+    }
+  }
+
+  prove every seat in seats {
+    0 <= row_of(seat, all) < all.size
+      and run.enrollment.tickets[row_of(seat, all)] == ticket_of(seat)
+  } by {
+    prove run.enrollment.tickets.has(seat.holder.standing.ticket)
+    if run.enrollment.tickets.find(seat.holder.standing.ticket) is some(row) {
+      prove row_of(seat, all) == row
+    }
+  }
+}
+
+// Counting the candidates who have some kind of place is the same as counting seats.
+proof fn count_holders(
+  class: Class,
+  seats: [Seat],
+  places: [Place?],
+  all: [Candidate],
+  of_seat: fn(Seat) -> Bool,
+  of_holder: fn(Candidate) -> Bool,
+) {
+  require shows_seats(class, seats, places, all)
+  require every one in all {
+    if of_holder(one) { one.place is not none }
+  }
+
+  require every seat in seats { of_seat(seat) == of_holder(all[row_of(seat, all)]) }
+  claim all.count(of_holder) == seats.count(of_seat)
+
+  counting.same_count(seats, all, seat => row_of(seat, all), of_seat, of_holder)
+}
+
+// The outcomes' totals for each kind of place are the seats'.
+proof fn totals_agree(class: Class, seats: [Seat], places: [Place?], all: [Candidate]) {
+  require promises.is_valid_class(class), shows_seats(class, seats, places, all)
+  claim all.count(one => one.place is not none) == seats.size
+  claim all.count(one => one.place is some(:open))
+    == min(promises.unreserved(class), seats.count(seat => seat.reserve is none))
+  claim every at, reserve in class.reserves {
+    all.count(one => one.uses_reserve(reserve.group)) == held_in(seats, at)
+  } by {
+    count_holders(
+      class,
+      seats,
+      places,
+      all,
+      seat => seat.reserve is some(held) and held == at,
+      one => one.uses_reserve(reserve.group),
+    )
+  }
+
+  count_holders(class, seats, places, all, _ => true, one => one.place is not none)
+  count_holders(
+    class,
+    seats,
+    places,
+    all,
+    seat => place_of(seat, places) is some(:open),
+    one => one.place is some(:open),
+  )
+}
+
+// Standings put learners in the order that the promises do.
+proof fn standings_agree(class: Class, one: Candidate, other: Candidate) {
+  claim one.has_priority_over(other, class)
+    == (roll.tier_of(class, one.groups) < roll.tier_of(class, other.groups))
+  claim other.has_priority_over(one, class)
+    == (roll.tier_of(class, other.groups) < roll.tier_of(class, one.groups))
+}
+
+proof fn seats_keep_limits(class: Class, roll: Roll, places: [Place?], all: [Candidate]) {
+  require promises.is_valid_class(class),
+    roll.belongs_to(class),
+    shows_seats(class, roll.seats, places, all)
+  claim promises.keeps_limits(class, all)
+  claim promises.releases_last(class, all)
+
+  totals_agree(class, roll.seats, places, all)
+  prove every one in all {
+    every other in all {
+      if one.place is some(:released) and other.place is some(:open) {
+        other.comes_before(one, class)
+      }
+    }
+  } by {
+    standings_agree(class, one, other)
+  }
+
+  if roll.seats.find_where(seat => place_of(seat, places) is some(:released)) is some(at) {
+    counting.fewer(
+      roll.seats,
+      at,
+      seat => place_of(seat, places) is some(:open),
+      seat => seat.reserve is none,
+    )
+  }
+}
+
+proof fn keeps_promises(run: Run, at: Int) {
+  require run.is_complete(), 0 <= at < run.enrollment.classes.size
+
+  spec class = run.enrollment.classes[at]
+  spec all = promises.candidates(class, run.learners, run.outcomes)
+  claim promises.keeps_limits(class, all) and promises.releases_last(class, all)
+
+  outcomes_show_seats(run, at)
+  seats_keep_limits(class, run.matched.rolls[at], run.places, all)
+}
