@@ -38,13 +38,19 @@ pub fn assign(classes: [Class], learners: [Learner], seed: Str) -> List<Outcome>
     }
   }
 
+  claim if succeeds {
+    every row, outcome in result { promises.follows_choices(learners[row], outcome) }
+  }
+
   claim if succeeds { promises.follows_lottery(learners, seed, result) }
 
   // These go by the kind of place that each outcome reports.
   claim if succeeds {
     every class in classes {
       all = promises.candidates(class, learners, result)
-      promises.keeps_limits(class, all) and promises.releases_last(class, all)
+      promises.keeps_limits(class, all)
+        and promises.releases_last(class, all)
+        and promises.is_stable(class, all)
     }
   }
 
@@ -67,7 +73,9 @@ pub fn assign(classes: [Class], learners: [Learner], seed: Str) -> List<Outcome>
   prove run.is_complete()
   prove every at, class in classes {
     all = promises.candidates(class, learners, outcomes)
-    promises.keeps_limits(class, all) and promises.releases_last(class, all)
+    promises.keeps_limits(class, all)
+      and promises.releases_last(class, all)
+      and promises.is_stable(class, all)
   } by {
     keeps_promises(run, at)
   }
@@ -77,13 +85,7 @@ pub fn assign(classes: [Class], learners: [Learner], seed: Str) -> List<Outcome>
 
 // The outcome says that the learner missed this many of their choices, and got the next if any.
 pub spec fn Outcome.reports(self, learner: Learner, missed: Int) -> Bool {
-  @learner == learner.name
-    and @misses.size == missed <= learner.choices.size
-    and (every at, miss in @misses { miss.class == learner.choices[at] })
-    and match @placement {
-      some(got) => got.choice == missed + 1 and learner.choices.get(missed) == got.class
-      none => missed == learner.choices.size
-    }
+  promises.follows_choices(learner, self) and @misses.size == missed
 }
 
 fn outcome_of(enrollment: Enrollment, matched: Matching, ticket: Size, place: Place?) -> Outcome {

@@ -45,6 +45,19 @@ pub spec fn lottery_hash(seed: Str, name: Str) -> [u8; 32] {
   sha256.sha256_of(seed.bytes + [':'] + name.bytes)
 }
 
+// The outcome lists the learner's choices in order, as far as the one that they got or else to the
+// end. So its misses are exactly the classes that they'd rather have had.
+pub spec fn follows_choices(learner: Learner, outcome: Outcome) -> Bool {
+  missed = outcome.misses.size
+  outcome.learner == learner.name
+    and missed <= learner.choices.size
+    and (every at, miss in outcome.misses { miss.class == learner.choices[at] })
+    and match outcome.placement {
+      some(got) => got.choice == missed + 1 and learner.choices.get(missed) == got.class
+      none => missed == learner.choices.size
+    }
+}
+
 // What the lists and the outcomes say of one learner, as far as it concerns one class.
 pub spec data Candidate {
   groups: List<Text>,
@@ -94,6 +107,36 @@ pub spec fn releases_last(class: Class, all: [Candidate]) -> Bool {
         if other.place is some(:open) { other.comes_before(one, class) }
       }
     }
+  }
+}
+
+pub spec fn is_stable(class: Class, all: [Candidate]) -> Bool {
+  every one in all {
+    if one.missed { is_fairly_refused(one, class, all) }
+  }
+}
+
+pub spec fn is_fairly_refused(refused: Candidate, class: Class, all: [Candidate]) -> Bool {
+  // No seat is empty.
+  all.count(one => one.place is not none) == class.capacity
+    // None of the places that were reserved for them was released.
+    and (every reserve in class.reserves {
+      if refused.groups.has(reserve.group) {
+        all.count(one => one.uses_reserve(reserve.group)) == reserve.places
+      }
+    })
+    // Each place that they qualified for went to someone with a stronger claim.
+    and every one in all {
+      if one.place is some(place) and refused.qualifies_for(place) {
+        one.comes_before(refused, class)
+      }
+    }
+}
+
+pub spec fn Candidate.qualifies_for(self, place: Place) -> Bool {
+  match place {
+    :open | :released => true
+    :reserved(group) => @groups.has(group)
   }
 }
 

@@ -235,13 +235,84 @@ proof fn seats_keep_limits(class: Class, roll: Roll, places: [Place?], all: [Can
   }
 }
 
+// Nobody who missed the class is in it, and its roll refuses them all.
+spec fn shows_refusals(class: Class, roll: Roll, all: [Candidate]) -> Bool {
+  all.all_distinct(one => one.lottery_number) and every one in all {
+    if one.missed {
+      one.place is none
+        and Size.of(one.lottery_number - 1) is some(ticket)
+        and matching.refuses(class, roll, one.groups, ticket)
+    }
+  }
+}
+
+proof fn outcomes_show_refusals(run: Run, at: Int) {
+  require run.is_complete(), 0 <= at < run.enrollment.classes.size
+
+  spec class = run.enrollment.classes[at]
+  spec all = promises.candidates(class, run.learners, run.outcomes)
+  claim shows_refusals(class, run.matched.rolls[at], all)
+
+  prove all.size == run.learners.size
+  prove every row, ticket in run.enrollment.tickets {
+    all[row].lottery_number == ticket + 1
+      and all[row].groups == run.enrollment.entrants[ticket].groups
+  }
+
+  prove every row, ticket in run.enrollment.tickets {
+    every choice, miss in run.outcomes[row].misses {
+      if miss.class == class.name {
+        run.enrollment.entrants[ticket].choices[choice] == at and all[row].place is none
+      }
+    }
+  }
+
+  prove every row, ticket in run.enrollment.tickets {
+    if all[row].missed {
+      all[row].place is none
+        and matching.refuses(class, run.matched.rolls[at], all[row].groups, ticket)
+    }
+  }
+}
+
+proof fn refusal_is_fair(
+  class: Class,
+  roll: Roll,
+  places: [Place?],
+  all: [Candidate],
+  refused: Candidate,
+) {
+  require promises.is_valid_class(class), roll.belongs_to(class)
+  require shows_seats(class, roll.seats, places, all), shows_refusals(class, roll, all)
+  require refused.missed, any one in all { one == refused }
+  claim promises.is_fairly_refused(refused, class, all)
+
+  totals_agree(class, roll.seats, places, all)
+  prove every seat in roll.seats {
+    holder = all[row_of(seat, all)]
+    if holder.place is some(place) and refused.qualifies_for(place) {
+      holder.comes_before(refused, class)
+    }
+  } by {
+    standings_agree(class, all[row_of(seat, all)], refused)
+  }
+}
+
 proof fn keeps_promises(run: Run, at: Int) {
   require run.is_complete(), 0 <= at < run.enrollment.classes.size
 
   spec class = run.enrollment.classes[at]
   spec all = promises.candidates(class, run.learners, run.outcomes)
   claim promises.keeps_limits(class, all) and promises.releases_last(class, all)
+  claim promises.is_stable(class, all)
 
   outcomes_show_seats(run, at)
+  outcomes_show_refusals(run, at)
+  prove every one in all {
+    if one.missed { promises.is_fairly_refused(one, class, all) }
+  } by {
+    refusal_is_fair(class, run.matched.rolls[at], run.places, all, one)
+  }
+
   seats_keep_limits(class, run.matched.rolls[at], run.places, all)
 }

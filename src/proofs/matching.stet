@@ -38,7 +38,7 @@ spec fn is_application(enrollment: Enrollment, class: Class, applicant: Applican
   ticket < enrollment.entrants.size and applicant.is_from(class, enrollment.entrants[ticket].groups)
 }
 
-spec fn refuses(class: Class, roll: Roll, groups: [Text], ticket: Size) -> Bool {
+pub spec fn refuses(class: Class, roll: Roll, groups: [Text], ticket: Size) -> Bool {
   standing = Standing { tier: tier_of(class, groups), ticket }
   roll.general_refuses(standing) and every at, reserve in class.reserves {
     if groups.has(reserve.group) { roll.reserve_refuses(at, standing) }
