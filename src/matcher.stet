@@ -4,8 +4,8 @@ import ./fairness
 import ./matching { Matching }
 import ./promises { Candidate }
 import ./proofs/counting
-import ./reasons { Miss }
-import ./roll { Applicant, Roll, Seat, held_in }
+import ./reasons { Miss, Rivals }
+import ./roll { Roll, Seat, Standing, held_in }
 
 part proofs/matcher
 
@@ -51,6 +51,7 @@ pub fn assign(classes: [Class], learners: [Learner], seed: Str) -> List<Outcome>
       promises.keeps_limits(class, all)
         and promises.releases_last(class, all)
         and promises.is_stable(class, all)
+        and promises.gives_true_reasons(class, all, result)
     }
   }
 
@@ -76,6 +77,7 @@ pub fn assign(classes: [Class], learners: [Learner], seed: Str) -> List<Outcome>
     promises.keeps_limits(class, all)
       and promises.releases_last(class, all)
       and promises.is_stable(class, all)
+      and promises.gives_true_reasons(class, all, outcomes)
   } by {
     keeps_promises(run, at)
   }
@@ -89,7 +91,9 @@ pub spec fn Outcome.reports(self, learner: Learner, missed: Int) -> Bool {
 }
 
 fn outcome_of(enrollment: Enrollment, matched: Matching, ticket: Size, place: Place?) -> Outcome {
-  claim result.lottery_number == ticket + 1
+  proved require ticket < enrollment.entrants.size and matched.is_sound(enrollment)
+  proved require every class in enrollment.classes { promises.is_valid_class(class) }
+  claim result.lottery_number == ticket + 1 and result.counts_seats(enrollment, matched, ticket)
   claim if result.placement is some(got) { place == got.place }
   claim every learner: Learner {
     if enrollment.entrants[ticket].stands_for(learner, enrollment.classes) {
@@ -106,8 +110,7 @@ fn outcome_of(enrollment: Enrollment, matched: Matching, ticket: Size, place: Pl
   })
 
   misses = entrant.choices[..missed].map(at => {
-    class = enrollment.classes[at]
-    Miss(class, matched.rolls[at], Applicant(class, entrant.groups, ticket))
+    Miss(enrollment.classes[at], matched.rolls[at], entrant.groups, ticket)
   })
 
   Outcome { learner: entrant.name, lottery_number: ticket + 1, placement, misses }

@@ -3,6 +3,7 @@
 import sha256
 import ./enrollment { Class, Learner }
 import ./matcher { Outcome, Place }
+import ./reasons { Miss, Rivals }
 
 // The lists have none of the mistakes that NOTES.md says are refused.
 pub spec fn are_valid(classes: [Class], learners: [Learner]) -> Bool {
@@ -131,6 +132,62 @@ pub spec fn is_fairly_refused(refused: Candidate, class: Class, all: [Candidate]
         one.comes_before(refused, class)
       }
     }
+}
+
+// Each reason that a learner is given for missing this class agrees with everyone's outcomes.
+pub spec fn gives_true_reasons(class: Class, all: [Candidate], outcomes: [Outcome]) -> Bool {
+  all.size == outcomes.size and every row, outcome in outcomes {
+    every miss in outcome.misses {
+      if miss.class == class.name {
+        is_true_reason(miss, all[row], class, all) and accounts_for_every_place(miss, class)
+      }
+    }
+  }
+}
+
+pub spec fn is_true_reason(miss: Miss, refused: Candidate, class: Class, all: [Candidate]) -> Bool {
+  miss.priority_group == class.priority.first_where(group => refused.groups.has(group))
+    and miss.open_places == all.count(one => one.place is some(:open))
+    and miss.released_places == all.count(one => one.place is some(:released))
+    and miss.other_reserved_places
+      == all.count(one => one.place is some(:reserved(group)) and not refused.groups.has(group))
+    and are_true_rivals(miss.rivals, none, refused, class, all)
+    and miss.own_reserves.all_distinct(own => own.group)
+    and every own in miss.own_reserves {
+      refused.groups.has(own.group)
+        and 0 < own.places == all.count(one => one.uses_reserve(own.group))
+        and are_true_rivals(own.rivals, own.group, refused, class, all)
+    }
+}
+
+// Everyone who is counted holds such a place, and came first for the reason that's given. These are
+// the places reserved for `group`, or for none, the open and released ones.
+pub spec fn are_true_rivals(
+  rivals: Rivals,
+  group: Text?,
+  refused: Candidate,
+  class: Class,
+  all: [Candidate],
+) -> Bool {
+  rivals.by_priority
+      == all.count(one => one.sits_in(group) and one.has_priority_over(refused, class))
+    and rivals.by_lottery
+      == all.count(one => one.sits_in(group) and one.wins_tie_with(refused, class))
+}
+
+// The places add up to the capacity, and a rival is counted for each that the learner qualified
+// for.
+pub spec fn accounts_for_every_place(miss: Miss, class: Class) -> Bool {
+  general = miss.open_places + miss.released_places
+  general + miss.own_reserves.sum(own => own.places) + miss.other_reserved_places == class.capacity
+    and miss.rivals.by_priority + miss.rivals.by_lottery == general
+    and every own in miss.own_reserves {
+      own.rivals.by_priority + own.rivals.by_lottery == own.places
+    }
+}
+
+pub spec fn Candidate.sits_in(self, group: Text?) -> Bool {
+  if group is some(name) { @uses_reserve(name) } else { @place is some(:open | :released) }
 }
 
 pub spec fn Candidate.qualifies_for(self, place: Place) -> Bool {

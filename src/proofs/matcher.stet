@@ -3,6 +3,10 @@ part of matcher
 
 spec fn ticket_of(seat: Seat) -> Int { seat.holder.standing.ticket }
 
+spec fn standing_of(class: Class, groups: [Text], ticket: Size) -> Standing {
+  Standing { tier: roll.tier_of(class, groups), ticket }
+}
+
 spec fn place_of(seat: Seat, places: [Place?]) -> Place? { places.get(ticket_of(seat)) else none }
 
 // `places` has the right kind of place for each of these seats, under its holder's ticket.
@@ -57,6 +61,21 @@ proof fn seats_its_own(enrollment: Enrollment, matched: Matching, at: Int) {
   }
 }
 
+// Each miss counts the seats of its class.
+spec fn Outcome.counts_seats(
+  self,
+  enrollment: Enrollment,
+  matched: Matching,
+  ticket: Size,
+) -> Bool {
+  ticket < enrollment.entrants.size and every choice, miss in @misses {
+    entrant = enrollment.entrants[ticket]
+    entrant.choices.get(choice) is some(at)
+      and at < enrollment.classes.size == matched.rolls.size
+      and miss.counts_seats(enrollment.classes[at], matched.rolls[at].seats, entrant.groups, ticket)
+  }
+}
+
 // All that a call of `assign` works out.
 spec data Run {
   learners: List<Learner>,
@@ -86,6 +105,7 @@ spec fn Run.is_complete(self) -> Bool {
         and @enrollment.entrants[ticket].stands_for(@learners[row], classes)
         and @outcomes[row].reports(@learners[row], @matched.missed[ticket])
         and @outcomes[row].lottery_number == ticket + 1
+        and @outcomes[row].counts_seats(@enrollment, @matched, ticket)
         and if @outcomes[row].placement is some(got) { @places[ticket] == got.place }
     }
 }
@@ -175,6 +195,11 @@ proof fn totals_agree(class: Class, seats: [Seat], places: [Place?], all: [Candi
   claim all.count(one => one.place is not none) == seats.size
   claim all.count(one => one.place is some(:open))
     == min(promises.unreserved(class), seats.count(seat => seat.reserve is none))
+  claim all.count(one => one.place is some(:open)) + all.count(one => one.place is some(:released))
+      == seats.count(seat => seat.reserve is none) by {
+    count_holders(class, seats, places, all, seat => seat.reserve is none, one => one.sits_in(none))
+  }
+
   claim every at, reserve in class.reserves {
     all.count(one => one.uses_reserve(reserve.group)) == held_in(seats, at)
   } by {
@@ -298,6 +323,140 @@ proof fn refusal_is_fair(
   }
 }
 
+// `reserve` is the position of the reserve for `group`, or both are none.
+proof fn rivals_are_true(
+  class: Class,
+  seats: [Seat],
+  places: [Place?],
+  all: [Candidate],
+  refused: Candidate,
+  standing: Standing,
+  rivals: Rivals,
+  reserve: Size?,
+  group: Text?,
+) {
+  require promises.is_valid_class(class), shows_seats(class, seats, places, all)
+  require standing.tier == roll.tier_of(class, refused.groups),
+    standing.ticket + 1 == refused.lottery_number
+  require if reserve is some(at) {
+    at < class.reserves.size and group == class.reserves[at].group
+  } else {
+    group is none
+  }
+
+  require rivals.counts_seats(seats, reserve, standing)
+  require every seat in seats {
+    if seat.reserve == reserve { seat.holder.standing < standing }
+  }
+
+  claim promises.are_true_rivals(rivals, group, refused, class, all)
+  claim rivals.by_priority + rivals.by_lottery == seats.count(seat => seat.reserve == reserve)
+
+  prove every seat in seats {
+    holder = all[row_of(seat, all)]
+    holder.sits_in(group) == (seat.reserve == reserve)
+      and holder.has_priority_over(refused, class) == (seat.holder.standing.tier < standing.tier)
+      and refused.has_priority_over(holder, class) == (standing.tier < seat.holder.standing.tier)
+  } by {
+    standings_agree(class, all[row_of(seat, all)], refused)
+  }
+
+  count_holders(
+    class,
+    seats,
+    places,
+    all,
+    seat => seat.reserve == reserve and seat.holder.standing.tier < standing.tier,
+    one => one.sits_in(group) and one.has_priority_over(refused, class),
+  )
+  count_holders(
+    class,
+    seats,
+    places,
+    all,
+    seat => seat.reserve == reserve
+      and seat.holder.standing.tier == standing.tier
+      and seat.holder.standing.ticket < standing.ticket,
+    one => one.sits_in(group) and one.wins_tie_with(refused, class),
+  )
+}
+
+proof fn reason_is_true(
+  class: Class,
+  roll: Roll,
+  places: [Place?],
+  all: [Candidate],
+  refused: Candidate,
+  standing: Standing,
+  miss: Miss,
+) {
+  require promises.is_valid_class(class),
+    roll.belongs_to(class),
+    shows_seats(class, roll.seats, places, all),
+    shows_refusals(class, roll, all)
+  require refused.missed, any one in all { one == refused }
+  require standing == standing_of(class, refused.groups, standing.ticket),
+    standing.ticket + 1 == refused.lottery_number
+  require miss.counts_seats(class, roll.seats, refused.groups, standing.ticket)
+  claim promises.is_true_reason(miss, refused, class, all)
+  claim promises.accounts_for_every_place(miss, class)
+
+  seats = roll.seats
+  prove matching.refuses(class, roll, refused.groups, standing.ticket)
+  prove every seat in seats { ticket_of(seat) != standing.ticket }
+  totals_agree(class, seats, places, all)
+  count_holders(
+    class,
+    seats,
+    places,
+    all,
+    seat => reasons.is_for_others(seat, class, refused.groups),
+    one => one.place is some(:reserved(group)) and not refused.groups.has(group),
+  )
+  rivals_are_true(class, seats, places, all, refused, standing, miss.rivals, none, none)
+  prove every own in miss.own_reserves {
+    every at in 0..class.reserves.size {
+      if own.counts_seats(class, at, seats, refused.groups, standing.ticket) {
+        promises.are_true_rivals(own.rivals, own.group, refused, class, all)
+          and own.rivals.by_priority + own.rivals.by_lottery == own.places
+      }
+    }
+  } by {
+    rivals_are_true(class, seats, places, all, refused, standing, own.rivals, Size(at), own.group)
+  }
+}
+
+proof fn reasons_are_true(run: Run, at: Int) {
+  require run.is_complete(), 0 <= at < run.enrollment.classes.size
+
+  spec class = run.enrollment.classes[at]
+  spec all = promises.candidates(class, run.learners, run.outcomes)
+  claim promises.gives_true_reasons(class, all, run.outcomes)
+
+  outcomes_show_seats(run, at)
+  outcomes_show_refusals(run, at)
+  prove all.size == run.learners.size
+  prove every row, ticket in run.enrollment.tickets {
+    every choice, miss in run.outcomes[row].misses {
+      if miss.class == class.name {
+        promises.is_true_reason(miss, all[row], class, all)
+          and promises.accounts_for_every_place(miss, class)
+      }
+    }
+  } by {
+    prove run.enrollment.entrants[ticket].choices[choice] == at
+    reason_is_true(
+      class,
+      run.matched.rolls[at],
+      run.places,
+      all,
+      all[row],
+      standing_of(class, all[row].groups, ticket),
+      miss,
+    )
+  }
+}
+
 proof fn keeps_promises(run: Run, at: Int) {
   require run.is_complete(), 0 <= at < run.enrollment.classes.size
 
@@ -305,6 +464,7 @@ proof fn keeps_promises(run: Run, at: Int) {
   spec all = promises.candidates(class, run.learners, run.outcomes)
   claim promises.keeps_limits(class, all) and promises.releases_last(class, all)
   claim promises.is_stable(class, all)
+  claim promises.gives_true_reasons(class, all, run.outcomes) by { reasons_are_true(run, at) }
 
   outcomes_show_seats(run, at)
   outcomes_show_refusals(run, at)
