@@ -1,6 +1,7 @@
 // Who holds the places of one class while the matching runs. A place is only held until someone
 // with a stronger claim to it applies.
 import ./enrollment { Class }
+import ./proofs/counting
 
 part proofs/roll
 
@@ -54,10 +55,12 @@ pub type Roll {
   pub readonly quotas: List<Size>,      // How many places each reserve has.
   pub readonly seats: List<Seat> = [],  // Only the places that are held, in no special order.
 
-  // The strongest member that each reserve has refused. It never takes anyone weaker after that.
+  // The strongest learner that each reserve has refused to make room for, whether for them or for
+  // someone who would have moved to let them in. It never takes anyone weaker after that.
   cutoffs: List<Standing?>,
 }
   claim @cutoffs.size == @quotas.size
+  claim @seats.all_distinct(seat => seat.holder.standing.ticket)
   claim every seat in @seats { is_entitled(seat, @cutoffs) }
   claim every reserve, quota in @quotas { held_in(@seats, reserve) <= quota }
 
@@ -66,12 +69,12 @@ pub type Roll {
     if cutoff is not none { held_in(@seats, reserve) == @quotas[reserve] }
   }
 
-// The holder of a reserved place is a member, and is no weaker than anyone who was refused it.
+// The holder of a reserved place is a member, and is stronger than anyone who was refused it.
 pub spec fn is_entitled(seat: Seat, cutoffs: [Standing?]) -> Bool {
   if seat.reserve is some(reserve) {
     reserve < cutoffs.size
       and seat.holder.reserves.has(reserve)
-      and if cutoffs[reserve] is some(refused) { seat.holder.standing <= refused }
+      and if cutoffs[reserve] is some(refused) { seat.holder.standing < refused }
   }
 }
 
@@ -95,12 +98,26 @@ pub spec fn Roll.reserve_refuses(self, reserve: Int, standing: Standing) -> Bool
 }
 
 pub spec fn Roll.reserves_refuse(self, applicant: Applicant) -> Bool {
-  every reserve in applicant.reserves { @reserve_refuses(reserve, applicant.standing) }
+  @all_refuse(applicant.reserves, applicant.standing)
+}
+
+pub spec fn Roll.all_refuse(self, reserves: [Size], standing: Standing) -> Bool {
+  every reserve in reserves { @reserve_refuses(reserve, standing) }
+}
+
+// If a reserve has refused someone, so has every reserve that one of its holders could move to.
+// They're all full, so no chain of moves could make room for that learner.
+pub spec fn Roll.is_sealed(self) -> Bool {
+  every seat in @seats {
+    if seat.reserve is some(held) and held < @cutoffs.size and @cutoffs[held] is some(refused) {
+      @all_refuse(seat.holder.reserves, refused)
+    }
+  }
 }
 
 // This holds between one applicant and the next.
 pub spec fn Roll.is_settled(self) -> Bool {
-  @seats.size <= @capacity and every seat in @seats {
+  @seats.size <= @capacity and @is_sealed() and every seat in @seats {
     if seat.reserve is none { @reserves_refuse(seat.holder) }
   }
 }
@@ -126,7 +143,7 @@ pub fn Roll.new(class: Class) -> Roll {
 // Considers one more applicant. If the class was already full, returns the one who has to go, who
 // may be the newcomer.
 pub fn Roll.consider(edit self, take applicant: Applicant) -> Applicant? {
-  proved require @is_settled()
+  proved require @is_settled() and held_by(@seats, applicant.standing.ticket) == 0
   claim @is_settled() and @capacity == old @capacity and @quotas == old @quotas
 
   // The newcomer is the only one to join, and whoever is returned is the only one to leave.
@@ -149,7 +166,7 @@ pub fn Roll.consider(edit self, take applicant: Applicant) -> Applicant? {
   @seats.push(Seat { holder: applicant })
   spec joined = self
   loop {
-    invariant has_same_holders(joined, self) and keeps_refusals(joined, self)
+    invariant has_same_holders(joined, self) and @cutoffs == joined.cutoffs
     invariant seeker < @seats.size and @seats[seeker].reserve is none
 
     // Only the seeker is new to the general seats. So if they're weaker than someone who was
@@ -163,6 +180,7 @@ pub fn Roll.consider(edit self, take applicant: Applicant) -> Applicant? {
     seeker = @seek_reserved_place(seeker) else break
   }
 
+  proof stays_sealed(joined, self, seeker, @standing(seeker))
   prove every ticket: Size { held_by(@seats, ticket) == held_by(joined.seats, ticket) } by {
     same_holders_same_counts(joined, self, ticket)
   }
@@ -178,7 +196,11 @@ pub fn Roll.consider(edit self, take applicant: Applicant) -> Applicant? {
 fn Roll.seek_reserved_place(edit self, seeker: Size) -> Size? {
   proved require seeker < @seats.size and @seats[seeker].reserve is none
   claim has_same_holders(old self, self) and keeps_refusals(old self, self)
-  claim if result is some(seat) { seat < @seats.size and @seats[seat].reserve is none }
+  claim seals_new_cutoffs(old self, self, @seats[seeker].holder.standing)
+  claim if result is some(seat) {
+    seat < @seats.size and @seats[seat].reserve is none and @cutoffs == old @cutoffs
+  }
+
   claim every at, seat in @seats {
     if seat.reserve is none and result != at {
       (old self).seats[at].reserve is none
@@ -186,14 +208,20 @@ fn Roll.seek_reserved_place(edit self, seeker: Size) -> Size? {
     }
   }
 
-  opening = @find_opening(seeker) else {
-    @refuse_reserved_place(seeker)
-    return none
+  match @find_opening(seeker) {
+    :found(opening) => {
+      @take_opening(opening, proof_only(seeker))
+      opening.displaced
+    }
+    :exhausted(movers) => {
+      @refuse_reserved_place(seeker, movers)
+      none
+    }
   }
-
-  @take_opening(opening, proof_only(seeker))
-  opening.displaced
 }
+
+// A search that finds nothing has a mover for each reserve that it looked in.
+type Search = found(Opening) | exhausted(movers: List<Size?>)
 
 // A reserved place that a seeker can use, either directly or by having others change reserves.
 data Opening {
@@ -205,9 +233,12 @@ data Opening {
 // Looks in the seeker's own reserves, then in the other reserves that their holders qualify for,
 // and so on. Without that, a learner in two groups could block one reserve while the other's place
 // was released, and the result would depend on the order in which the reserves were listed.
-fn Roll.find_opening(self, seeker: Size) -> Opening? {
+fn Roll.find_opening(self, seeker: Size) -> Search {
   proved require seeker < @seats.size
-  claim if result is some(opening) { @is_opening(opening, seeker) } else { @has_no_opening(seeker) }
+  claim match result {
+    :found(opening) => @is_opening(opening, seeker)
+    :exhausted(movers) => @has_no_opening(movers, seeker)
+  }
 
   var movers = List<Size?>.filled(@quotas.size, none)
   var queue: List<Size> = [seeker], next: Size = 0
@@ -215,20 +246,30 @@ fn Roll.find_opening(self, seeker: Size) -> Opening? {
     invariant queue.size > 0 and queue[0] == seeker
     invariant every seat in queue { @may_move(seat, seeker) }
     invariant @are_movers(movers, seeker) and @are_all_closed(movers, seeker)
+    invariant next <= queue.size and @are_queued(movers, queue)
+    invariant every done in 0..next {
+      @were_tried(@seats[queue[done]].holder.reserves, movers, seeker)
+    }
 
     mover = queue[next]
     for at, reserve in @seats[mover].holder.reserves {
       invariant next < queue.size and queue[0] == seeker
-      invariant if next > 0 { @were_tried(@seats[seeker].holder.reserves, movers, seeker) }
-      invariant if next == 0 {
-        @were_tried(@seats[seeker].holder.reserves[..at], movers, seeker)
+      invariant queue[next] == mover and @are_queued(movers, queue)
+      invariant every seat in queue { @may_move(seat, seeker) }
+      invariant every done in 0..next {
+        @were_tried(@seats[queue[done]].holder.reserves, movers, seeker)
       }
+
+      invariant @were_tried(@seats[mover].holder.reserves[..at], movers, seeker)
 
       if movers[reserve] is not none or is_cut_off(@standing(mover), @cutoffs[reserve]) { continue }
       movers[reserve] = mover
-      if @taken(reserve) < @quotas[reserve] { return Opening { reserve, displaced: none, movers } }
+      if @taken(reserve) < @quotas[reserve] {
+        return :found(Opening { reserve, displaced: none, movers })
+      }
+
       if @weakest_in(reserve) is some(weakest) and @standing(seeker) < @standing(weakest) {
-        return Opening { reserve, displaced: weakest, movers }
+        return :found(Opening { reserve, displaced: weakest, movers })
       }
 
       queue.append(@seats_in(reserve))
@@ -237,7 +278,7 @@ fn Roll.find_opening(self, seeker: Size) -> Opening? {
     next += 1
   }
 
-  none
+  :exhausted(movers)
 }
 
 // Fills the opening with its mover, then the place that the mover left, and so on back to the
@@ -271,13 +312,18 @@ fn Roll.take_opening(edit self, opening: Opening, seeker: ProofOnly<Size>) {
   }
 }
 
-fn Roll.refuse_reserved_place(edit self, seeker: Size) {
-  proved require seeker < @seats.size and @has_no_opening(seeker)
+// Cuts the seeker off from every reserve that the search looked in.
+fn Roll.refuse_reserved_place(edit self, seeker: Size, movers: [Size?]) {
+  proved require seeker < @seats.size and @seats[seeker].reserve is none
+  proved require @has_no_opening(movers, seeker)
+  claim seals_new_cutoffs(old self, self, @seats[seeker].holder.standing)
   claim keeps_refusals(old self, self) and @reserves_refuse(@seats[seeker].holder)
 
   standing = @standing(seeker)
-  for reserve in @seats[seeker].holder.reserves {
-    if not is_cut_off(standing, @cutoffs[reserve]) { @cutoffs[reserve] = standing }
+  for reserve, mover in movers {
+    if mover is not none and not is_cut_off(standing, @cutoffs[reserve]) {
+      @cutoffs[reserve] = standing
+    }
   }
 }
 
@@ -296,6 +342,9 @@ fn Roll.standing(self, seat: Size) -> Standing { @seats[seat].holder.standing }
 
 fn Roll.seats_in(self, reserve: Size) -> List<Size> {
   claim every at in result { at < @seats.size and @seats[at].reserve == reserve }
+  claim every at, seat in @seats {
+    if seat.reserve == reserve { result.has(at) }
+  }
 
   var found = List<Size>()
   for at, seat in @seats {

@@ -74,3 +74,60 @@ pub proof fn fewer<T: Exact>(items: [T], at: Int, narrow: fn(T) -> Bool, wide: f
   require 0 <= at < items.size, wide(items[at]), not narrow(items[at])
   claim items.count(narrow) < items.count(wide)
 }
+
+// If no chosen value is commoner in `after`, then nor are they all together.
+pub proof fn no_more_chosen<T: Exact>(before: [T], after: [T], is_chosen: fn(T) -> Bool) {
+  require every value in after {
+    if is_chosen(value) { after.count_of(value) <= before.count_of(value) }
+  }
+
+  claim after.count(is_chosen) <= before.count(is_chosen)
+
+  values = after.filter(is_chosen)
+  no_more_among(before, after, values)
+  count_same(after, is_chosen, item => is_among(item, values))
+  prove before.count(item => is_among(item, values)) <= before.count(is_chosen)
+}
+
+proof fn no_more_among<T: Exact>(before: [T], after: [T], values: [T]) {
+  require every value in values { after.count_of(value) <= before.count_of(value) }
+  decreases values.size
+  claim after.count(item => is_among(item, values)) <= before.count(item => is_among(item, values))
+
+  if values.size > 0 {
+    no_more_among(before, after, values[1..])
+    one_more_value(before, values)
+    one_more_value(after, values)
+  }
+}
+
+proof fn one_more_value<T: Exact>(items: [T], values: [T]) {
+  require values.size > 0
+  claim items.count(item => is_among(item, values))
+    == items.count(item => is_among(item, values[1..]))
+      + if is_among(values[0], values[1..]) { 0 } else { items.count_of(values[0]) }
+}
+
+spec fn is_among<T: Exact>(item: T, values: [T]) -> Bool {
+  any value in values { identical(value, item) }
+}
+
+// If every position that had a chosen value also still has one, there's no room for another.
+pub proof fn no_newcomers<T: Exact>(before: [T], after: [T], is_chosen: fn(T) -> Bool) {
+  require after.size == before.size
+  require every value in after {
+    if is_chosen(value) { after.count_of(value) <= before.count_of(value) }
+  }
+
+  require every at, value in before {
+    if is_chosen(value) { is_chosen(after[at]) }
+  }
+
+  claim every at, value in after {
+    if is_chosen(value) { is_chosen(before[at]) }
+  } by {
+    no_more_chosen(before, after, is_chosen)
+    prove before[..at].count(is_chosen) <= after[..at].count(is_chosen)
+    prove before[at + 1..].count(is_chosen) <= after[at + 1..].count(is_chosen)
+  }
+}

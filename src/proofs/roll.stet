@@ -36,9 +36,23 @@ spec fn Roll.is_closed(self, reserve: Int, seeker: Int) -> Bool {
     }
 }
 
-spec fn Roll.has_no_opening(self, seeker: Int) -> Bool {
-  0 <= seeker < @seats.size and every reserve in @seats[seeker].holder.reserves {
-    @reserve_refuses(reserve, @seats[seeker].holder.standing) or @is_closed(reserve, seeker)
+// The search tried every reserve of the seeker's, and of each holder in a reserve that it looked
+// in.
+spec fn Roll.has_no_opening(self, movers: [Size?], seeker: Int) -> Bool {
+  movers.size == @quotas.size and @are_all_closed(movers, seeker) and every at, seat in @seats {
+    if at == seeker or is_reached(seat, movers) {
+      @were_tried(seat.holder.reserves, movers, seeker)
+    }
+  }
+}
+
+spec fn is_reached(seat: Seat, movers: [Size?]) -> Bool {
+  seat.reserve is some(held) and held < movers.size and movers[held] is not none
+}
+
+spec fn Roll.are_queued(self, movers: [Size?], queue: [Size]) -> Bool {
+  every at, seat in @seats {
+    if is_reached(seat, movers) { queue.has(at) }
   }
 }
 
@@ -83,4 +97,106 @@ spec fn Roll.is_opening(self, opening: Opening, seeker: Int) -> Bool {
         and @seats[seat].reserve == opening.reserve
         and @seats[seeker].holder.standing < @seats[seat].holder.standing
     }
+}
+
+// A cutoff has only changed to `standing`, and then none of that reserve's holders can leave the
+// reserves that refuse it.
+spec fn seals_new_cutoffs(before: Roll, after: Roll, standing: Standing) -> Bool {
+  after.cutoffs.size == before.cutoffs.size and every reserve, cutoff in after.cutoffs {
+    if cutoff != before.cutoffs[reserve] {
+      cutoff == standing and every seat in after.seats {
+        if seat.reserve == reserve { after.all_refuse(seat.holder.reserves, standing) }
+      }
+    }
+  }
+}
+
+// A newcomer who could move out of a sealed set of reserves may enter it, but has left it again by
+// the time that nobody is seeking a place. `seeker` is the last seat that sought one, and `last` is
+// its standing.
+proof fn stays_sealed(before: Roll, after: Roll, seeker: Int, last: Standing) {
+  require has_same_holders(before, after), keeps_refusals(before, after), before.is_sealed()
+  require 0 <= seeker < after.seats.size, last == after.seats[seeker].holder.standing
+  require seals_new_cutoffs(before, after, last)
+  require every at, seat in after.seats {
+    if seat.reserve is none {
+      if at == seeker {
+        after.reserves_refuse(seat.holder)
+      } else {
+        before.seats[at].reserve is none
+      }
+    }
+  }
+
+  claim after.is_sealed()
+
+  // Reserves that already refused the seeker didn't hold them, so they've lost nobody.
+  prove every seat in after.seats {
+    if seat.reserve is some(held)
+        and before.cutoffs[held] is some(refused)
+        and (refused <= last or after.seats[seeker].reserve is not none) {
+      before.all_refuse(seat.holder.reserves, refused)
+    }
+  } by {
+    if seat.reserve is some(held) and before.cutoffs[held] is some(refused) {
+      keeps_holders(before, after, reserve => before.reserve_refuses(reserve, refused))
+    }
+  }
+
+  prove every seat in after.seats {
+    if seat.reserve is some(held) and after.reserve_refuses(held, last) {
+      after.all_refuse(seat.holder.reserves, last)
+    }
+  }
+
+  // Nor have those that still don't refuse the seeker, since the search never came near their
+  // holders.
+  prove every seat in after.seats {
+    if after.seats[seeker].reserve is none
+        and seat.reserve is some(held)
+        and before.cutoffs[held] is some(refused)
+        and not after.reserve_refuses(held, last) {
+      before.all_refuse(seat.holder.reserves, refused)
+    }
+  } by {
+    if seat.reserve is some(held) and before.cutoffs[held] is some(refused) {
+      keeps_holders(
+        before,
+        after,
+        reserve => before.reserve_refuses(reserve, refused)
+          and not after.reserve_refuses(reserve, last),
+      )
+    }
+  }
+}
+
+// If some full reserves have lost no holder between them, they've gained none.
+proof fn keeps_holders(before: Roll, after: Roll, is_chosen: fn(Size) -> Bool) {
+  require has_same_holders(before, after)
+  require every reserve in 0..before.cutoffs.size {
+    if is_chosen(Size(reserve)) { before.cutoffs[reserve] is not none }
+  }
+
+  require every at, seat in before.seats {
+    if seat.reserve is some(held) and is_chosen(held) {
+      after.seats[at].reserve is some(now) and is_chosen(now)
+    }
+  }
+
+  claim every at, seat in after.seats {
+    if seat.reserve is some(now) and is_chosen(now) {
+      before.seats[at].reserve is some(held) and is_chosen(held)
+    }
+  }
+
+  was = before.seats.map(seat => seat.reserve)
+  now = after.seats.map(seat => seat.reserve)
+  prove every reserve in now {
+    if reserve is some(at) {
+      was.count_of(reserve) == held_in(before.seats, at)
+        and now.count_of(reserve) == held_in(after.seats, at)
+    }
+  }
+
+  counting.no_newcomers(was, now, reserve => reserve is some(at) and is_chosen(at))
 }
