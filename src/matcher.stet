@@ -7,7 +7,7 @@ import ./proofs/counting
 import ./reasons { Miss, Rivals }
 import ./roll { Roll, Seat, Standing, held_in }
 
-part proofs/matcher
+part proofs/matcher, proofs/reserves
 
 pub data Outcome {
   learner: Text,
@@ -51,6 +51,8 @@ pub fn assign(classes: [Class], learners: [Learner], seed: Str) -> List<Outcome>
       promises.keeps_limits(class, all)
         and promises.releases_last(class, all)
         and promises.is_stable(class, all)
+        and promises.fills_most_reserved_places(class, all)
+        and promises.fits_in_strongest_members(class, all)
         and promises.gives_true_reasons(class, all, result)
     }
   }
@@ -77,6 +79,8 @@ pub fn assign(classes: [Class], learners: [Learner], seed: Str) -> List<Outcome>
     promises.keeps_limits(class, all)
       and promises.releases_last(class, all)
       and promises.is_stable(class, all)
+      and promises.fills_most_reserved_places(class, all)
+      and promises.fits_in_strongest_members(class, all)
       and promises.gives_true_reasons(class, all, outcomes)
   } by {
     keeps_promises(run, at)

@@ -134,6 +134,48 @@ pub spec fn is_fairly_refused(refused: Candidate, class: Class, all: [Candidate]
     }
 }
 
+// A plan is any other way to share out a class's reserved places among the members who have the
+// class or would rather have had it. It gives the group whose place each candidate would use, if
+// any.
+pub spec fn is_plan(plan: [Text?], class: Class, all: [Candidate]) -> Bool {
+  plan.size == all.size
+    and (every reserve in class.reserves { plan.count_of(reserve.group) <= reserve.places })
+    and every row, planned in plan {
+      if planned is some(group) {
+        (all[row].place is not none or all[row].missed)
+          and all[row].groups.has(group)
+          and any reserve in class.reserves { reserve.group == group }
+      }
+    }
+}
+
+// However learners were moved between reserves, no fewer places would be released.
+pub spec fn fills_most_reserved_places(class: Class, all: [Candidate]) -> Bool {
+  every plan: List<Text?> {
+    if is_plan(plan, class, all) {
+      plan.count(planned => planned is not none)
+        <= all.count(one => one.place is some(:reserved(_)))
+    }
+  }
+}
+
+// A member who has no reserved place could only be given one by taking one from somebody stronger.
+pub spec fn fits_in_strongest_members(class: Class, all: [Candidate]) -> Bool {
+  every plan: List<Text?> {
+    every row, member in all {
+      if is_plan(plan, class, all)
+          and plan[row] is not none
+          and member.place is not some(:reserved(_)) {
+        any other, holder in all {
+          holder.place is some(:reserved(_))
+            and plan[other] is none
+            and holder.comes_before(member, class)
+        }
+      }
+    }
+  }
+}
+
 // Each reason that a learner is given for missing this class agrees with everyone's outcomes.
 pub spec fn gives_true_reasons(class: Class, all: [Candidate], outcomes: [Outcome]) -> Bool {
   all.size == outcomes.size and every row, outcome in outcomes {

@@ -271,6 +271,13 @@ spec fn shows_refusals(class: Class, roll: Roll, all: [Candidate]) -> Bool {
   }
 }
 
+spec fn shows_roll(class: Class, roll: Roll, places: [Place?], all: [Candidate]) -> Bool {
+  promises.is_valid_class(class)
+    and roll.belongs_to(class)
+    and shows_seats(class, roll.seats, places, all)
+    and shows_refusals(class, roll, all)
+}
+
 proof fn outcomes_show_refusals(run: Run, at: Int) {
   require run.is_complete(), 0 <= at < run.enrollment.classes.size
 
@@ -307,8 +314,7 @@ proof fn refusal_is_fair(
   all: [Candidate],
   refused: Candidate,
 ) {
-  require promises.is_valid_class(class), roll.belongs_to(class)
-  require shows_seats(class, roll.seats, places, all), shows_refusals(class, roll, all)
+  require shows_roll(class, roll, places, all)
   require refused.missed, any one in all { one == refused }
   claim promises.is_fairly_refused(refused, class, all)
 
@@ -390,10 +396,7 @@ proof fn reason_is_true(
   standing: Standing,
   miss: Miss,
 ) {
-  require promises.is_valid_class(class),
-    roll.belongs_to(class),
-    shows_seats(class, roll.seats, places, all),
-    shows_refusals(class, roll, all)
+  require shows_roll(class, roll, places, all)
   require refused.missed, any one in all { one == refused }
   require standing == standing_of(class, refused.groups, standing.ticket),
     standing.ticket + 1 == refused.lottery_number
@@ -464,6 +467,8 @@ proof fn keeps_promises(run: Run, at: Int) {
   spec all = promises.candidates(class, run.learners, run.outcomes)
   claim promises.keeps_limits(class, all) and promises.releases_last(class, all)
   claim promises.is_stable(class, all)
+  claim promises.fills_most_reserved_places(class, all)
+    and promises.fits_in_strongest_members(class, all)
   claim promises.gives_true_reasons(class, all, run.outcomes) by { reasons_are_true(run, at) }
 
   outcomes_show_seats(run, at)
@@ -474,5 +479,6 @@ proof fn keeps_promises(run: Run, at: Int) {
     refusal_is_fair(class, run.matched.rolls[at], run.places, all, one)
   }
 
+  no_plan_is_better(class, run.matched.rolls[at], run.places, all)
   seats_keep_limits(class, run.matched.rolls[at], run.places, all)
 }
