@@ -80,6 +80,10 @@ pub type Enrollment {
   pub readonly entrants: List<Entrant>,
   pub readonly tickets: List<Size>,  // Each learner's ticket, in the order that they were given.
 }
+  claim every class in @classes { promises.is_valid_class(class) }
+  claim every entrant in @entrants {
+    every at in entrant.choices { at < @classes.size }
+  }
 
 pub spec fn Entrant.stands_for(self, learner: Learner, classes: [Class]) -> Bool {
   @name == learner.name

@@ -29,6 +29,8 @@ pub type Place = open | released | reserved(group: Text)
 pub fn assign(classes: [Class], learners: [Learner], seed: Str) -> List<Outcome> {
   // Valid lists are always accepted, and no others are.
   claim succeeds == promises.are_valid(classes, learners)
+  claim never panics
+  claim terminates
 
   // Nobody is left out, and nobody is put in a class that they didn't ask for.
   claim if succeeds { result.size == learners.size }
@@ -96,7 +98,6 @@ pub spec fn Outcome.reports(self, learner: Learner, missed: Int) -> Bool {
 
 fn outcome_of(enrollment: Enrollment, matched: Matching, ticket: Size, place: Place?) -> Outcome {
   proved require ticket < enrollment.entrants.size and matched.is_sound(enrollment)
-  proved require every class in enrollment.classes { promises.is_valid_class(class) }
   claim result.lottery_number == ticket + 1 and result.counts_seats(enrollment, matched, ticket)
   claim if result.placement is some(got) { place == got.place }
   claim every learner: Learner {
@@ -151,7 +152,8 @@ fn find_places(enrollment: Enrollment, matched: Matching) -> List<Place?> {
 // Notes which kind of place each ticket in the class holds. The strongest holders of general seats
 // have the open places, and the rest have the released ones.
 fn record_places(class: Class, roll: Roll, edit places: [Place?]) {
-  proved require roll.seats.all_distinct(ticket_of)
+  proved require promises.is_valid_class(class) and roll.belongs_to(class)
+  proved require every seat in roll.seats { ticket_of(seat) < places.size }
   claim names_places(class, roll.seats, places)
   claim every ticket, place in places {
     place == (old places)[ticket] or any seat in roll.seats { ticket_of(seat) == ticket }

@@ -15,6 +15,8 @@ pub data Matching {
 }
 
 pub fn run(enrollment: Enrollment) -> Matching {
+  claim never panics
+  claim terminates
   claim result.is_sound(enrollment)
   claim fairness.gives_one_class_at_most(enrollment, result)
   claim result.rolls.size == enrollment.classes.size
@@ -41,6 +43,9 @@ pub fn run(enrollment: Enrollment) -> Matching {
       // Only one learner at a time is between classes.
       invariant matched.is_sound(enrollment) and matched.seats_all(enrollment, newcomer + 1, ticket)
 
+      // Each time round, somebody misses one more choice.
+      decreases choices_left(enrollment, matched)
+
       ticket = matched.apply(enrollment, ticket, proof_only(newcomer + 1)) else break
     }
   }
@@ -60,7 +65,9 @@ fn Matching.apply(
   proved require ticket < started <= enrollment.entrants.size
   proved require @is_sound(enrollment) and @seats_all(enrollment, started, ticket)
   claim @is_sound(enrollment) and @seats_all(enrollment, started, result)
-  claim if result is some(loser) { loser < started }
+  claim if result is some(loser) {
+    loser < started and 0 <= choices_left(enrollment, self) < choices_left(enrollment, old self)
+  }
 
   entrant = enrollment.entrants[ticket]
   class = try entrant.choices.get(@missed[ticket])

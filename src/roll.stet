@@ -59,7 +59,10 @@ pub type Roll {
   // someone who would have moved to let them in. It never takes anyone weaker after that.
   cutoffs: List<Standing?>,
 }
-  claim @cutoffs.size == @quotas.size
+  claim @cutoffs.size == @quotas.size and @quotas.sum() <= @capacity
+  claim every seat in @seats {
+    every reserve in seat.holder.reserves { reserve < @quotas.size }
+  }
   claim @seats.all_distinct(seat => seat.holder.standing.ticket)
   claim every seat in @seats { is_entitled(seat, @cutoffs) }
   claim every reserve, quota in @quotas { held_in(@seats, reserve) <= quota }
@@ -130,6 +133,7 @@ pub spec fn Roll.belongs_to(self, class: Class) -> Bool {
 }
 
 pub fn Roll.new(class: Class) -> Roll {
+  proved require class.reserves.sum(reserve => reserve.places) <= class.capacity
   claim result.seats.is_empty() and result.capacity == class.capacity
   claim result.quotas == class.reserves.map(reserve => reserve.places)
 
@@ -144,6 +148,9 @@ pub fn Roll.new(class: Class) -> Roll {
 // may be the newcomer.
 pub fn Roll.consider(edit self, take applicant: Applicant) -> Applicant? {
   proved require @is_settled() and held_by(@seats, applicant.standing.ticket) == 0
+  proved require every reserve in applicant.reserves { reserve < @quotas.size }
+  claim never panics
+  claim terminates
   claim @is_settled() and @capacity == old @capacity and @quotas == old @quotas
 
   // The newcomer is the only one to join, and whoever is returned is the only one to leave.
@@ -177,7 +184,12 @@ pub fn Roll.consider(edit self, take applicant: Applicant) -> Applicant? {
       }
     }
 
+    // Each seeker is weaker than the one who displaced them.
+    decreases weaker_than(joined.seats, seeker)
+
+    spec last = seeker
     seeker = @seek_reserved_place(seeker) else break
+    proof fewer_weaker(joined.seats, last, seeker)
   }
 
   proof stays_sealed(joined, self, seeker, @standing(seeker))
@@ -187,6 +199,7 @@ pub fn Roll.consider(edit self, take applicant: Applicant) -> Applicant? {
 
   if @seats.size <= @capacity { return none }
 
+  proof has_general_seat(self)
   weakest = @weakest_in(none) else panic("a class reserves no more places than it has")
   @seats.swap_remove(weakest).holder
 }
@@ -198,7 +211,10 @@ fn Roll.seek_reserved_place(edit self, seeker: Size) -> Size? {
   claim has_same_holders(old self, self) and keeps_refusals(old self, self)
   claim seals_new_cutoffs(old self, self, @seats[seeker].holder.standing)
   claim if result is some(seat) {
-    seat < @seats.size and @seats[seat].reserve is none and @cutoffs == old @cutoffs
+    seat < @seats.size
+      and @seats[seat].reserve is none
+      and @cutoffs == old @cutoffs
+      and @standing(seeker) < @standing(seat)
   }
 
   claim every at, seat in @seats {
@@ -226,8 +242,9 @@ type Search = found(Opening) | exhausted(movers: List<Size?>)
 // A reserved place that a seeker can use, either directly or by having others change reserves.
 data Opening {
   reserve: Size,
-  displaced: Size?,     // The seat that has the place now, or none if it's free.
+  displaced: Size?,  // The seat that has the place now, or none if it's free.
   movers: List<Size?>,  // For each reserve on the way there, the seat that would move into it.
+  ranks: ProofOnly<List<Size>>,  // How far the search had got when it reached each reserve.
 }
 
 // Looks in the seeker's own reserves, then in the other reserves that their holders qualify for,
@@ -235,6 +252,8 @@ data Opening {
 // was released, and the result would depend on the order in which the reserves were listed.
 fn Roll.find_opening(self, seeker: Size) -> Search {
   proved require seeker < @seats.size
+  claim never panics
+  claim terminates
   claim match result {
     :found(opening) => @is_opening(opening, seeker)
     :exhausted(movers) => @has_no_opening(movers, seeker)
@@ -242,7 +261,11 @@ fn Roll.find_opening(self, seeker: Size) -> Search {
 
   var movers = List<Size?>.filled(@quotas.size, none)
   var queue: List<Size> = [seeker], next: Size = 0
+  spec var ranks = List.filled(@quotas.size, Size(0))
   while next < queue.size {
+    invariant @lead_back(movers, ranks, seeker)
+      and every at, seat in queue { @leads_back(seat, at, movers, ranks, seeker) }
+    decreases (movers.count(mover => mover is none), queue.size - next)
     invariant queue.size > 0 and queue[0] == seeker
     invariant every seat in queue { @may_move(seat, seeker) }
     invariant @are_movers(movers, seeker) and @are_all_closed(movers, seeker)
@@ -252,7 +275,12 @@ fn Roll.find_opening(self, seeker: Size) -> Search {
     }
 
     mover = queue[next]
+    spec unreached = movers.count(other => other is none)
+    spec queued = queue.size
     for at, reserve in @seats[mover].holder.reserves {
+      invariant @lead_back(movers, ranks, seeker)
+        and every i, seat in queue { @leads_back(seat, i, movers, ranks, seeker) }
+      invariant movers.count(other => other is none) + Int(queue.size != queued) <= unreached
       invariant next < queue.size and queue[0] == seeker
       invariant queue[next] == mover and @are_queued(movers, queue)
       invariant every seat in queue { @may_move(seat, seeker) }
@@ -264,12 +292,13 @@ fn Roll.find_opening(self, seeker: Size) -> Search {
 
       if movers[reserve] is not none or is_cut_off(@standing(mover), @cutoffs[reserve]) { continue }
       movers[reserve] = mover
+      spec ranks[reserve] = next
       if @taken(reserve) < @quotas[reserve] {
-        return :found(Opening { reserve, displaced: none, movers })
+        return :found(Opening { reserve, displaced: none, movers, ranks: proof_only(ranks) })
       }
 
       if @weakest_in(reserve) is some(weakest) and @standing(seeker) < @standing(weakest) {
-        return :found(Opening { reserve, displaced: weakest, movers })
+        return :found(Opening { reserve, displaced: weakest, movers, ranks: proof_only(ranks) })
       }
 
       queue.append(@seats_in(reserve))
@@ -286,6 +315,8 @@ fn Roll.find_opening(self, seeker: Size) -> Search {
 fn Roll.take_opening(edit self, opening: Opening, seeker: ProofOnly<Size>) {
   proved require seeker < @seats.size and @seats[seeker].reserve is none
   proved require @is_opening(opening, seeker)
+  claim never panics
+  claim terminates
   claim has_same_holders(old self, self) and @cutoffs == old @cutoffs
   claim every at, seat in @seats {
     (seat.reserve is none)
@@ -305,9 +336,27 @@ fn Roll.take_opening(edit self, opening: Opening, seeker: ProofOnly<Size>) {
       held <= quota and if @cutoffs[reserve] is not none { held == quota }
     }
 
+    // Those who have yet to move are still where the search found them.
+    invariant free < @quotas.size and opening.movers[free] is not none
+    invariant every reserve, mover in opening.movers {
+      if mover is some(seat) and opening.ranks[reserve] <= opening.ranks[free] {
+        @seats[seat].reserve == (old self).seats[seat].reserve
+      }
+    }
+
+    decreases opening.ranks[free]
+
     mover = opening.movers[free] else panic("each reserve on the way has a mover")
     left = @seats[mover].reserve
+    spec before = @seats
     @seats[mover].reserve = free
+    prove every reserve in 0..@quotas.size {
+      held_in(@seats, reserve)
+        == held_in(before, reserve)
+          + Int(reserve == free)
+          - Int(left is some(held) and held == reserve)
+    }
+
     free = left else return
   }
 }

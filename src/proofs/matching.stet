@@ -62,3 +62,7 @@ proof fn sound_is_fair(enrollment: Enrollment, matched: Matching) {
     }
   }
 }
+
+spec fn choices_left(enrollment: Enrollment, matched: Matching) -> Int {
+  enrollment.entrants.sum(entrant => entrant.choices.size) - matched.missed.sum()
+}

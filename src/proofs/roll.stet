@@ -74,6 +74,30 @@ spec fn Roll.are_movers(self, movers: [Size?], seeker: Int) -> Bool {
   }
 }
 
+// Each mover is the seeker, or leaves a reserve that the search reached earlier. So a chain of
+// moves never goes round in a circle.
+spec fn Roll.lead_back(self, movers: [Size?], ranks: [Size], seeker: Int) -> Bool {
+  ranks.size == movers.size and every reserve, mover in movers {
+    if mover is some(seat) { @leads_back(seat, ranks[reserve], movers, ranks, seeker) }
+  }
+}
+
+spec fn Roll.leads_back(
+  self,
+  seat: Int,
+  rank: Int,
+  movers: [Size?],
+  ranks: [Size],
+  seeker: Int,
+) -> Bool {
+  0 <= seat < @seats.size
+    and (seat == seeker
+      or (@seats[seat].reserve is some(left)
+        and left < movers.size == ranks.size
+        and movers[left] is not none
+        and ranks[left] < rank))
+}
+
 spec fn Roll.are_all_closed(self, movers: [Size?], seeker: Int) -> Bool {
   every reserve, mover in movers {
     if mover is not none { @is_closed(reserve, seeker) }
@@ -91,6 +115,8 @@ spec fn Roll.is_opening(self, opening: Opening, seeker: Int) -> Bool {
   0 <= seeker < @seats.size
     and opening.reserve < @quotas.size
     and @are_movers(opening.movers, seeker)
+    and opening.movers[opening.reserve] is not none
+    and @lead_back(opening.movers, opening.ranks, seeker)
     and match opening.displaced {
       none => held_in(@seats, opening.reserve) < @quotas[opening.reserve]
       some(seat) => seat < @seats.size
@@ -199,4 +225,49 @@ proof fn keeps_holders(before: Roll, after: Roll, is_chosen: fn(Size) -> Bool) {
   }
 
   counting.no_newcomers(was, now, reserve => reserve is some(at) and is_chosen(at))
+}
+
+spec fn weaker_than(seats: [Seat], at: Int) -> Int {
+  own = seats.get(at) else return 0
+  standing = own.holder.standing
+  seats.count(seat => standing < seat.holder.standing)
+}
+
+proof fn fewer_weaker(seats: [Seat], one: Int, other: Int) {
+  require 0 <= one < seats.size, 0 <= other < seats.size
+  require seats[one].holder.standing < seats[other].holder.standing
+  claim weaker_than(seats, other) < weaker_than(seats, one)
+
+  stronger = seats[one].holder.standing
+  weaker = seats[other].holder.standing
+  counting.fewer(
+    seats,
+    other,
+    seat => weaker < seat.holder.standing,
+    seat => stronger < seat.holder.standing,
+  )
+}
+
+// The reserves alone can't overfill a class.
+proof fn has_general_seat(roll: Roll) {
+  require roll.seats.size > roll.capacity
+  claim any seat in roll.seats { seat.reserve is none }
+
+  reserves_fit(roll, roll.quotas.size)
+  prove roll.quotas[..roll.quotas.size] == roll.quotas
+}
+
+// The first reserves have no more holders than places.
+proof fn reserves_fit(roll: Roll, end: Int) {
+  require 0 <= end <= roll.quotas.size
+  decreases end
+  claim roll.seats.count(seat => seat.reserve is some(held) and held < end)
+    <= roll.quotas[..end].sum()
+
+  if end > 0 {
+    reserves_fit(roll, end - 1)
+    prove roll.seats.count(seat => seat.reserve is some(held) and held < end)
+      == roll.seats.count(seat => seat.reserve is some(held) and held < end - 1)
+        + held_in(roll.seats, end - 1)
+  }
 }
