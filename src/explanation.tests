@@ -1,6 +1,7 @@
 import ./enrollment { Class, Learner }
 import ./matcher
-import ./samples { spring_term }
+import ./reasons { OwnReserve }
+import ./samples { mixed_terms, spring_term }
 
 fn spring_explanation(row: Int) -> Text {
   term = spring_term()
@@ -66,4 +67,64 @@ test "a priority group is named, and a class with no places isn't called full" {
 test "a learner may choose nothing, and a name can't add lines" {
   outcomes = matcher.assign([], [Learner { name: "Ann\nBob", choices: [] }], "spring")
   expect explain(outcomes[0]) == "Ann\u{fffd}Bob, lottery number 1\n  You chose no classes.\n"
+}
+
+test "each number is told in its own place" {
+  miss = Miss {
+    class: "Art",
+    priority_group: "local",
+    own_reserves: [
+      OwnReserve { group: "carers", places: 5, rivals: Rivals { by_priority: 2, by_lottery: 3 } },
+      OwnReserve {
+        group: "out of work",
+        places: 4,
+        rivals: Rivals { by_priority: 4, by_lottery: 0 },
+      },
+    ],
+    open_places: 6,
+    released_places: 9,
+    rivals: Rivals { by_priority: 7, by_lottery: 8 },
+    other_reserved_places: 10,
+  }
+
+  outcome = Outcome { learner: "Ann", lottery_number: 99, placement: none, misses: [miss] }
+  expect explain(outcome).lines()[2..] == [
+    `  Choice 1, Art, is full. Your priority group there is "local".`,
+    `    5 places reserved for "carers" went to 2 members with higher priority and 3 members with `
+      + "equal priority and a lower lottery number.",
+    `    4 places reserved for "out of work" went to 4 members with higher priority.`,
+    "    6 open places and 9 released places went to 7 learners with higher priority and 8 "
+      + "learners with equal priority and a lower lottery number.",
+    "    10 reserved places went to members of groups that you aren't in.",
+  ]
+}
+
+fn sum_of_numbers(text: Str) -> Int { text.words().filter_map(word => word.to_int()).sum() }
+
+// A group's name is in quotes, so a number in it isn't a word of its own.
+test "the words account for every place in each missed class" {
+  for term in mixed_terms(300) {
+    for outcome in matcher.assign(term.classes, term.learners, term.seed) {
+      parts = explain(outcome).split_text("\n  Choice ").list()[1..]
+      expect parts.size == outcome.misses.size
+      for at, miss in outcome.misses {
+        class =
+          term.classes.first_where(class => class.name == miss.class) else panic("it was chosen")
+        lines = parts[at].lines()
+        verdict = if class.capacity == 0 { "has no places." } else { "is full." }
+        expect lines[0].starts_with("{at + 1}, {class.name}, {verdict}")
+
+        var total = 0
+        for line in lines[1..] {
+          (places, holders) = line.cut_text(" went to ")
+          total += sum_of_numbers(places)
+          if holders != "members of groups that you aren't in." {
+            expect sum_of_numbers(holders else "") == sum_of_numbers(places)
+          }
+        }
+
+        expect total == class.capacity
+      }
+    }
+  }
 }
