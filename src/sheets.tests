@@ -1,4 +1,4 @@
-import ./samples { spring_term }
+import ./samples { mixed_terms, spring_term }
 
 const class_header = "class,capacity,priority,reserved\n"
 
@@ -10,6 +10,24 @@ fn class_error(text: Str) -> Text {
 test "classes are read with their priority groups and reserves" {
   expect read_classes(class_header + "Art,3,returning,carers=1; out of work = 1\nYoga,1,,\n")
     == spring_term().classes
+}
+
+test "a term reads back as it was written, with every list in its order" {
+  for term in mixed_terms(200) {
+    var classes = copy class_header, learners = "learner,groups,choices\n"
+    for class in term.classes {
+      priority = class.priority.join("; ")
+      reserved = class.reserves.map(reserve => "{reserve.group}={reserve.places}").join("; ")
+      classes.add(" {class.name} , {class.capacity} ,{priority},{reserved}\n")
+    }
+
+    for learner in term.learners {
+      learners.add("{learner.name},{learner.groups.join(";")},{learner.choices.join(";")}\n")
+    }
+
+    expect read_classes(classes) == term.classes
+    expect read_learners(learners) == term.learners
+  }
 }
 
 test "a sheet may have other columns, capitals, spaces and empty rows" {
@@ -58,6 +76,23 @@ test "outcomes are written a row for each learner" {
     Zoë,4,,,,
 
     """
+}
+
+test "each row has its own outcome's lottery number, class, choice and place" {
+  for term in mixed_terms(200) {
+    outcomes = matcher.assign(term.classes, term.learners, term.seed)
+    expect write_outcomes(outcomes).lines()[1..].map(line => copy line) == outcomes.map(outcome => {
+      start = "{outcome.learner},{outcome.lottery_number}"
+      got = outcome.placement else return "{start},,,,"
+      kind: Text = match got.place {
+        :open => "open,"
+        :released => "released,"
+        :reserved(group) => "reserved,{group}"
+      }
+
+      "{start},{got.class},{got.choice},{kind}"
+    })
+  }
 }
 
 test "a name can't run as a formula" {
