@@ -1,5 +1,6 @@
 // What it means for a matching to be fair, in the spec's words. `matching.run` is proved to give
-// one. These rules only read the matcher's records, and share none of its code.
+// one. These rules only read the matcher's records, and share none of its code. promises.stet says
+// the same and more of the outcomes that callers see.
 import ./enrollment { Class, Enrollment }
 import ./matching { Matching }
 import ./roll { Seat }

@@ -46,17 +46,9 @@ pub fn assign(classes: [Class], learners: [Learner], seed: Str) -> List<Outcome>
 
   claim if succeeds { promises.follows_lottery(learners, seed, result) }
 
-  // These go by the kind of place that each outcome reports.
+  // Every class is shared out fairly, and those who missed it are told the true reasons.
   claim if succeeds {
-    every class in classes {
-      all = promises.candidates(class, learners, result)
-      promises.keeps_limits(class, all)
-        and promises.releases_last(class, all)
-        and promises.is_stable(class, all)
-        and promises.fills_most_reserved_places(class, all)
-        and promises.fits_in_strongest_members(class, all)
-        and promises.gives_true_reasons(class, all, result)
-    }
+    every class in classes { promises.are_kept_in(class, learners, result) }
   }
 
   // Each learner is told the class that they have in the matching, which is proved to be fair, and
@@ -74,20 +66,7 @@ pub fn assign(classes: [Class], learners: [Learner], seed: Str) -> List<Outcome>
   places = find_places(enrollment, matched)
   outcomes =
     enrollment.tickets.map(ticket => outcome_of(enrollment, matched, ticket, places[ticket]))
-  spec run = Run { learners, enrollment, matched, places, outcomes }
-  prove run.is_complete()
-  prove every at, class in classes {
-    all = promises.candidates(class, learners, outcomes)
-    promises.keeps_limits(class, all)
-      and promises.releases_last(class, all)
-      and promises.is_stable(class, all)
-      and promises.fills_most_reserved_places(class, all)
-      and promises.fits_in_strongest_members(class, all)
-      and promises.gives_true_reasons(class, all, outcomes)
-  } by {
-    keeps_promises(run, at)
-  }
-
+  proof keeps_promises(Run { learners, enrollment, matched, places, outcomes })
   outcomes
 }
 

@@ -1,9 +1,11 @@
 // What `matcher.assign` promises the registrar. These rules read only the lists that it's given and
 // the outcomes that it returns, and share none of its code.
 import sha256
-import ./enrollment { Class, Learner }
+import ./enrollment { Class, Learner, Reserve }
 import ./matcher { Outcome, Place }
 import ./reasons { Miss, Rivals }
+
+part proofs/promises
 
 // The lists have none of the mistakes that NOTES.md says are refused.
 pub spec fn are_valid(classes: [Class], learners: [Learner]) -> Bool {
@@ -84,6 +86,17 @@ pub spec fn candidate(class: Class, learner: Learner, outcome: Outcome) -> Candi
     },
     missed: any miss in outcome.misses { miss.class == class.name },
   }
+}
+
+// All that's promised of one class. It goes by the kind of place that each outcome reports.
+pub spec fn are_kept_in(class: Class, learners: [Learner], outcomes: [Outcome]) -> Bool {
+  all = candidates(class, learners, outcomes)
+  keeps_limits(class, all)
+    and releases_last(class, all)
+    and is_stable(class, all)
+    and fills_most_reserved_places(class, all)
+    and fits_in_strongest_members(class, all)
+    and gives_true_reasons(class, all, outcomes)
 }
 
 // Neither the class nor any kind of place is overfilled, and only members have reserved places.

@@ -460,25 +460,32 @@ proof fn reasons_are_true(run: Run, at: Int) {
   }
 }
 
-proof fn keeps_promises(run: Run, at: Int) {
+proof fn keeps_promises(run: Run) {
+  require run.is_complete()
+  claim every at, class in run.enrollment.classes {
+    promises.are_kept_in(class, run.learners, run.outcomes)
+  } by {
+    keeps_promises_in(run, at)
+  }
+}
+
+proof fn keeps_promises_in(run: Run, at: Int) {
   require run.is_complete(), 0 <= at < run.enrollment.classes.size
 
   spec class = run.enrollment.classes[at]
-  spec all = promises.candidates(class, run.learners, run.outcomes)
-  claim promises.keeps_limits(class, all) and promises.releases_last(class, all)
-  claim promises.is_stable(class, all)
-  claim promises.fills_most_reserved_places(class, all)
-    and promises.fits_in_strongest_members(class, all)
-  claim promises.gives_true_reasons(class, all, run.outcomes) by { reasons_are_true(run, at) }
+  claim promises.are_kept_in(class, run.learners, run.outcomes)
 
+  all = promises.candidates(class, run.learners, run.outcomes)
+  held = run.matched.rolls[at]
   outcomes_show_seats(run, at)
   outcomes_show_refusals(run, at)
+  seats_keep_limits(class, held, run.places, all)
   prove every one in all {
     if one.missed { promises.is_fairly_refused(one, class, all) }
   } by {
-    refusal_is_fair(class, run.matched.rolls[at], run.places, all, one)
+    refusal_is_fair(class, held, run.places, all, one)
   }
 
-  no_plan_is_better(class, run.matched.rolls[at], run.places, all)
-  seats_keep_limits(class, run.matched.rolls[at], run.places, all)
+  no_plan_is_better(class, held, run.places, all)
+  reasons_are_true(run, at)
 }
