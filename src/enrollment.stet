@@ -149,8 +149,6 @@ pub fn Enrollment.new(classes: [Class], learners: [Learner], seed: Str) -> Enrol
       tickets[order[done]] == done and entrant.stands_for(learners[order[done]], classes)
     }
 
-    invariant every done in 0..ticket { promises.is_valid_learner(learners[order[done]], classes) }
-
     learner = learners[row]
     choices = learner.find_choices(positions)
     entrants.push(Entrant { name: learner.name, groups: learner.groups, choices })

@@ -109,7 +109,6 @@ fn find_places(enrollment: Enrollment, matched: Matching) -> List<Place?> {
 
   var places = List<Place?>.filled(enrollment.entrants.size, none)
   for at, roll in matched.rolls {
-    invariant places.size == enrollment.entrants.size
     invariant every done in 0..at {
       names_places(enrollment.classes[done], matched.rolls[done].seats, places)
     }

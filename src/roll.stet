@@ -263,16 +263,18 @@ fn Roll.find_opening(self, seeker: Size) -> Search {
   var queue: List<Size> = [seeker], next: Size = 0
   spec var ranks = List.filled(@quotas.size, Size(0))
   while next < queue.size {
-    invariant @lead_back(movers, ranks, seeker)
-      and every at, seat in queue { @leads_back(seat, at, movers, ranks, seeker) }
-    decreases (movers.count(mover => mover is none), queue.size - next)
     invariant queue.size > 0 and queue[0] == seeker
     invariant every seat in queue { @may_move(seat, seeker) }
     invariant @are_movers(movers, seeker) and @are_all_closed(movers, seeker)
+
+    // Every holder of a reserve that was reached gets a turn, and has all their reserves tried.
     invariant next <= queue.size and @are_queued(movers, queue)
     invariant every done in 0..next {
       @were_tried(@seats[queue[done]].holder.reserves, movers, seeker)
     }
+
+    // The queue only grows when a new reserve is reached.
+    decreases (movers.count(mover => mover is none), queue.size - next)
 
     mover = queue[next]
     spec unreached = movers.count(other => other is none)
@@ -281,7 +283,6 @@ fn Roll.find_opening(self, seeker: Size) -> Search {
       invariant @lead_back(movers, ranks, seeker)
         and every i, seat in queue { @leads_back(seat, i, movers, ranks, seeker) }
       invariant movers.count(other => other is none) + Int(queue.size != queued) <= unreached
-      invariant next < queue.size and queue[0] == seeker
       invariant queue[next] == mover and @are_queued(movers, queue)
       invariant every seat in queue { @may_move(seat, seeker) }
       invariant every done in 0..next {
@@ -350,6 +351,8 @@ fn Roll.take_opening(edit self, opening: Opening, seeker: ProofOnly<Size>) {
     left = @seats[mover].reserve
     spec before = @seats
     @seats[mover].reserve = free
+
+    // A move fills the free place, and frees the one that was left.
     prove every reserve in 0..@quotas.size {
       held_in(@seats, reserve)
         == held_in(before, reserve)

@@ -46,33 +46,7 @@ proof fn count_of_prefix<T: Exact, U: Exact>(
   decreases end
   claim part.count(item => in_part(item) and at(item) < end) == whole[..end].count(in_whole)
 
-  if end > 0 {
-    count_of_prefix(part, whole, at, in_part, in_whole, end - 1)
-    if part.find_where(item => at(item) == end - 1) is some(found) {
-      count_differs_at(
-        part,
-        found,
-        item => in_part(item) and at(item) < end,
-        item => in_part(item) and at(item) < end - 1,
-      )
-    } else {
-      count_same(
-        part,
-        item => in_part(item) and at(item) < end,
-        item => in_part(item) and at(item) < end - 1,
-      )
-    }
-  }
-}
-
-// The wide test passes all that the narrow one does, and the item at `at` too.
-pub proof fn fewer<T: Exact>(items: [T], at: Int, narrow: fn(T) -> Bool, wide: fn(T) -> Bool) {
-  require every item in items {
-    if narrow(item) { wide(item) }
-  }
-
-  require 0 <= at < items.size, wide(items[at]), not narrow(items[at])
-  claim items.count(narrow) < items.count(wide)
+  if end > 0 { count_of_prefix(part, whole, at, in_part, in_whole, end - 1) }
 }
 
 // If no chosen value is commoner in `after`, then nor are they all together.
@@ -85,8 +59,6 @@ pub proof fn no_more_chosen<T: Exact>(before: [T], after: [T], is_chosen: fn(T) 
 
   values = after.filter(is_chosen)
   no_more_among(before, after, values)
-  count_same(after, is_chosen, item => is_among(item, values))
-  prove before.count(item => is_among(item, values)) <= before.count(is_chosen)
 }
 
 proof fn no_more_among<T: Exact>(before: [T], after: [T], values: [T]) {
@@ -97,7 +69,6 @@ proof fn no_more_among<T: Exact>(before: [T], after: [T], values: [T]) {
   if values.size > 0 {
     no_more_among(before, after, values[1..])
     one_more_value(before, values)
-    one_more_value(after, values)
   }
 }
 
@@ -112,7 +83,8 @@ spec fn is_among<T: Exact>(item: T, values: [T]) -> Bool {
   any value in values { identical(value, item) }
 }
 
-// If every position that had a chosen value also still has one, there's no room for another.
+// If no chosen value is commoner in `after`, and every position that had one still does, there's no
+// room for another.
 pub proof fn no_newcomers<T: Exact>(before: [T], after: [T], is_chosen: fn(T) -> Bool) {
   require after.size == before.size
   require every value in after {

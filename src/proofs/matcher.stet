@@ -153,19 +153,10 @@ proof fn outcomes_show_seats(run: Run, at: Int) {
   }
 
   prove every seat in seats {
-    every row, ticket in run.enrollment.tickets {
-      (row_of(seat, all) == row) == (ticket == ticket_of(seat))
-    }
-  }
-
-  prove every seat in seats {
     0 <= row_of(seat, all) < all.size
       and run.enrollment.tickets[row_of(seat, all)] == ticket_of(seat)
   } by {
     prove run.enrollment.tickets.has(seat.holder.standing.ticket)
-    if run.enrollment.tickets.find(seat.holder.standing.ticket) is some(row) {
-      prove row_of(seat, all) == row
-    }
   }
 }
 
@@ -246,17 +237,6 @@ proof fn seats_keep_limits(class: Class, roll: Roll, places: [Place?], all: [Can
         other.comes_before(one, class)
       }
     }
-  } by {
-    standings_agree(class, one, other)
-  }
-
-  if roll.seats.find_where(seat => place_of(seat, places) is some(:released)) is some(at) {
-    counting.fewer(
-      roll.seats,
-      at,
-      seat => place_of(seat, places) is some(:open),
-      seat => seat.reserve is none,
-    )
   }
 }
 
@@ -285,24 +265,11 @@ proof fn outcomes_show_refusals(run: Run, at: Int) {
   spec all = promises.candidates(class, run.learners, run.outcomes)
   claim shows_refusals(class, run.matched.rolls[at], all)
 
-  prove all.size == run.learners.size
-  prove every row, ticket in run.enrollment.tickets {
-    all[row].lottery_number == ticket + 1
-      and all[row].groups == run.enrollment.entrants[ticket].groups
-  }
-
   prove every row, ticket in run.enrollment.tickets {
     every choice, miss in run.outcomes[row].misses {
       if miss.class == class.name {
         run.enrollment.entrants[ticket].choices[choice] == at and all[row].place is none
       }
-    }
-  }
-
-  prove every row, ticket in run.enrollment.tickets {
-    if all[row].missed {
-      all[row].place is none
-        and matching.refuses(class, run.matched.rolls[at], all[row].groups, ticket)
     }
   }
 }
@@ -438,7 +405,6 @@ proof fn reasons_are_true(run: Run, at: Int) {
 
   outcomes_show_seats(run, at)
   outcomes_show_refusals(run, at)
-  prove all.size == run.learners.size
   prove every row, ticket in run.enrollment.tickets {
     every choice, miss in run.outcomes[row].misses {
       if miss.class == class.name {

@@ -24,5 +24,4 @@ pub proof fn a_needless_release_is_ruled_out(class: Class) {
 
   better: List<Text?> = ["local", "carers", none]
   prove is_plan(better, class, [ann, bob, cy])
-  prove better[1] is not none and better.count(planned => planned is not none) == 2
 }

@@ -140,11 +140,11 @@ proof fn no_plan_fits_in(
     standings_agree(class, one, member)
   }
 
+  // If the plan seated all those holders, they'd fill the reserves that the member needs.
   if every other, group in used {
     if is_shut(class, roll, standing, group) { plan[other] is not none }
   } {
     counting.no_newcomers(used, plan, group => is_shut(class, roll, standing, group))
-    prove is_shut(class, roll, standing, plan[row])
   }
 }
 

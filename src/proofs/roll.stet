@@ -217,12 +217,6 @@ proof fn keeps_holders(before: Roll, after: Roll, is_chosen: fn(Size) -> Bool) {
 
   was = before.seats.map(seat => seat.reserve)
   now = after.seats.map(seat => seat.reserve)
-  prove every reserve in now {
-    if reserve is some(at) {
-      was.count_of(reserve) == held_in(before.seats, at)
-        and now.count_of(reserve) == held_in(after.seats, at)
-    }
-  }
 
   counting.no_newcomers(was, now, reserve => reserve is some(at) and is_chosen(at))
 }
@@ -237,15 +231,6 @@ proof fn fewer_weaker(seats: [Seat], one: Int, other: Int) {
   require 0 <= one < seats.size, 0 <= other < seats.size
   require seats[one].holder.standing < seats[other].holder.standing
   claim weaker_than(seats, other) < weaker_than(seats, one)
-
-  stronger = seats[one].holder.standing
-  weaker = seats[other].holder.standing
-  counting.fewer(
-    seats,
-    other,
-    seat => weaker < seat.holder.standing,
-    seat => stronger < seat.holder.standing,
-  )
 }
 
 // The reserves alone can't overfill a class.
@@ -254,7 +239,6 @@ proof fn has_general_seat(roll: Roll) {
   claim any seat in roll.seats { seat.reserve is none }
 
   reserves_fit(roll, roll.quotas.size)
-  prove roll.quotas[..roll.quotas.size] == roll.quotas
 }
 
 // The first reserves have no more holders than places.
@@ -264,10 +248,5 @@ proof fn reserves_fit(roll: Roll, end: Int) {
   claim roll.seats.count(seat => seat.reserve is some(held) and held < end)
     <= roll.quotas[..end].sum()
 
-  if end > 0 {
-    reserves_fit(roll, end - 1)
-    prove roll.seats.count(seat => seat.reserve is some(held) and held < end)
-      == roll.seats.count(seat => seat.reserve is some(held) and held < end - 1)
-        + held_in(roll.seats, end - 1)
-  }
+  if end > 0 { reserves_fit(roll, end - 1) }
 }
