@@ -13,7 +13,7 @@ SPEC.md leaves these to the builder, or is silent. Each has an answer for now, w
 2. No class is overfilled.
 3. No seat is left empty that someone would rather have.
 4. Nobody misses a class that they preferred while a place there that they qualified for goes to someone with a weaker claim to it. That includes released places, even for a learner who already has a later choice.
-5. A reserved place goes to someone outside its group only if no member who wants it can be fitted in.
+5. A reserved place goes to someone outside its group only if no member who wants it can be fitted in, even by moving others between reserves.
 6. The same classes, learners and seed always give the same result, in whatever order they're listed.
 7. Every learner is told their result, and the true reason for each better choice that they missed.
 

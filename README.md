@@ -60,18 +60,24 @@ fn main() {
 How highly a learner ranked a class doesn't affect their claim to it. Places are given out by deferred acceptance, so none is final until everyone has been considered. A learner in two reserved groups is moved from one reserve to the other if that lets another member in.
 
 ## What's proved
-These hold for every run that gives a result. src/fairness.stet states the rules of the matching, and src/matcher.stet ties them to what `assign` returns.
+These hold of what `matcher.assign` returns, for any lists and seed. src/promises.stet states them in terms of the lists and the outcomes alone, as a registrar would check them.
+- Valid lists always get a result, and lists with a mistake are always refused. NOTES.md lists the mistakes. A call always ends, and never panics.
 - Every learner gets an outcome, with at most one class, which is one that they asked for.
-- No class or reserve is overfilled, and a reserved place that wasn't released is held by a member.
-- If a learner preferred a class to their result, that class is full, none of the places reserved for their groups was released, and no place there that they qualified for is held by someone with a weaker claim. That includes released places.
+- Lottery numbers run from 1 with no repeats, in the order of the hashes. They're the numbers that broke the ties.
+- No class is overfilled, and nor are its open places or any reserve. Only a member is said to have a group's reserved place. A place is only called released if all the open ones are held, by stronger learners.
+- If a learner preferred a class to their result, that class is full, none of the places reserved for their groups was released, and each place there that they qualified for is held by someone with a stronger claim. That includes released places.
+- No way of moving learners between a class's reserves would fill more of them with members who have the class or would rather have had it. Nor could one of those who has no reserved place be given one, except by taking one from somebody stronger.
+- There's a reason for each better choice that a learner missed. Its places add up to the capacity, and its numbers agree with everyone's outcomes. Each holder that it counts came first for the reason given: a higher priority, or an equal one and a lower lottery number.
+
+The proofs start at the lists and stop at the outcomes, so they don't cover the files or the wording. They assume that memory doesn't run out, and that Stet's standard library, including its SHA-256, does what it says.
 
 ## What's only tested
-- That a run finishes with a result for all valid lists, and that mistakes in them are refused.
-- That moving learners between reserves fills as many reserved places as can be filled. Thousands of random terms are compared with a slow model.
+- That reordering the classes or the learners changes no outcome, and that reordering a class's reserves doesn't change who gets in.
 - That nobody gains by giving a false ranking, or by hiding a group.
-- The lottery's order, and that reordering the classes or the learners changes no outcome.
-- The lottery number and kind of place that an outcome reports, and the numbers and words in its explanation.
-- Reading and writing the files.
+- That where several results are stable, the learners get the one that they prefer. Thousands of random terms are compared with a slow model of deferred acceptance.
+- That a refusal names the right mistake, and the warnings about groups.
+- The words of an explanation, and that they carry the outcome's numbers.
+- Reading and writing the files, and the command's options and exit codes.
 
 ## Speed
 The time grows with the number of choices times the size of the classes. 200,000 learners with 10 choices each, among classes of 30, take about 3 seconds. Two classes of 20,000, with 100,000 applicants, take about a minute.
