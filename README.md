@@ -3,7 +3,7 @@
 A library that shares out the places in evening classes, and a small command that runs it on CSV files. Learners rank the classes that they'd like, and get at most one. Each class has a capacity, an order of priority groups, and places reserved for groups. Reserved places that no member takes are released to everyone. The result is stable, and each learner is told the reasons for theirs.
 
 ## The command
-`stet build` writes the program to tmp/main. Give it a file of classes and a file of learners, like those in example/:
+Build it with `stet build src/places/main.stet -o tmp/places`. Give it a file of classes and a file of learners, like those in example/:
 
     class,capacity,priority,reserved
     Art,3,returning,carers=1; out of work=1
@@ -18,7 +18,7 @@ A library that shares out the places in evening classes, and a small command tha
 
 Semicolons separate the items in a cell. Priority groups go strongest first, and choices favorite first. The capacity includes the reserved places.
 
-    $ tmp/main assign example/classes.csv example/learners.csv --seed spring
+    $ tmp/places assign example/classes.csv example/learners.csv --seed spring
     places: warning: no learner is in the group "carers"
     learner,lottery,class,choice,place,reserved for
     Ann,2,Yoga,2,open,
@@ -27,7 +27,7 @@ Semicolons separate the items in a cell. Priority groups go strongest first, and
     Dee,5,Art,1,open,
     Zoë,4,,,,
 
-    $ tmp/main explain example/classes.csv example/learners.csv --seed spring --learner Cy
+    $ tmp/places explain example/classes.csv example/learners.csv --seed spring --learner Cy
     places: warning: no learner is in the group "carers"
     Cy, lottery number 3
       You have a place in Art, your choice 2. It's reserved for the group "out of work".
@@ -37,20 +37,20 @@ Semicolons separate the items in a cell. Priority groups go strongest first, and
 Without `--learner`, it explains everyone's result. Warnings go to standard error, and point out groups that may be misspelled. The exit code is 1 for a mistake in the data, 2 for a wrong command line or a file that can't be read, and 3 if the output couldn't be written.
 
 ## The library
-`matcher.assign` returns each learner's class, their kind of place, and who has the places in each better choice. It fails with an `enrollment.Problem` if the lists have a mistake. It reads and writes nothing. From a module in src/:
+`places.assign` returns each learner's class, their kind of place, and who has the places in each better choice. It fails with a `places.Problem` if the lists have a mistake. It reads and writes nothing. Add it to your project with `stet add DIR center/places`, where DIR is this folder:
 
 ```stet
-import ./enrollment { Class, Learner, Reserve }
-import ./explanation { explain }
-import ./matcher
+import center/places { Class, Learner, Reserve }
 
 fn main() {
   art = Class { name: "Art", capacity: 1, reserves: [Reserve { group: "carers", places: 1 }] }
   ann = Learner { name: "Ann", groups: ["carers"], choices: ["Art"] }
   bob = Learner { name: "Bob", choices: ["Art"] }
-  for outcome in matcher.assign([art], [ann, bob], "spring") { Console.print(explain(outcome)) }
+  for outcome in places.assign([art], [ann, bob], "spring") { Console.print(places.explain(outcome)) }
 }
 ```
+
+`assign` can't tell a misspelled group from one with no members, so show the registrar what `places.stray_groups` finds, as the command does. places.stet has the whole interface.
 
 ## Who has the stronger claim
 1. Members of a group have first call on its reserved places, which fill before the open ones.
@@ -60,7 +60,7 @@ fn main() {
 How highly a learner ranked a class doesn't affect their claim to it. Places are given out by deferred acceptance, so none is final until everyone has been considered. A learner in two reserved groups is moved from one reserve to the other if that lets another member in.
 
 ## What's proved
-These hold of what `matcher.assign` returns, for any lists and seed. src/promises.stet states them in terms of the lists and the outcomes alone, as a registrar would check them.
+These hold of what `places.assign` returns, for any lists and seed. src/promises.stet states them in terms of the lists and the outcomes alone, as a registrar would check them.
 - Valid lists always get a result, and lists with a mistake are always refused. NOTES.md lists the mistakes. A call always ends, and never panics.
 - Every learner gets an outcome, with at most one class, which is one that they asked for.
 - Lottery numbers run from 1 with no repeats, in the order of the hashes. They're the numbers that broke the ties.

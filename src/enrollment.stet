@@ -159,7 +159,7 @@ pub fn Enrollment.new(classes: [Class], learners: [Learner], seed: Str) -> Enrol
 }
 
 // Returns how many places aren't reserved. The class must have passed the checks.
-pub fn Class.open_places(self) -> Size { Size(@capacity - @reserved_places()) }
+internal fn Class.open_places(self) -> Size { Size(@capacity - @reserved_places()) }
 
 fn Class.reserved_places(self) -> i128 { @reserves.sum(reserve => i128(reserve.places)) }
 

@@ -1,4 +1,4 @@
-// The library's entry point: shares out a term's places, and says what each learner got and why.
+// Shares out a term's places, and says what each learner got and why.
 import ./enrollment { Class, Enrollment, Learner }
 import ./fairness
 import ./matching { Matching }
@@ -71,7 +71,7 @@ pub fn assign(classes: [Class], learners: [Learner], seed: Str) -> List<Outcome>
 }
 
 // The outcome says that the learner missed this many of their choices, and got the next if any.
-pub spec fn Outcome.reports(self, learner: Learner, missed: Int) -> Bool {
+internal spec fn Outcome.reports(self, learner: Learner, missed: Int) -> Bool {
   promises.follows_choices(learner, self) and @misses.size == missed
 }
 

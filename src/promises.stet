@@ -1,4 +1,4 @@
-// What `matcher.assign` promises the registrar. These rules read only the lists that it's given and
+// What `places.assign` promises the registrar. These rules read only the lists that it's given and
 // the outcomes that it returns, and share none of its code.
 import sha256
 import ./enrollment { Class, Learner, Reserve }

@@ -24,7 +24,7 @@ pub data OwnReserve { group: Text, places: Size, rivals: Rivals }
 pub data Rivals { by_priority: Size, by_lottery: Size }
 
 // `roll` is the class's final one, which refused the learner who has these groups and this ticket.
-pub fn Miss.new(class: Class, roll: Roll, groups: [Text], ticket: Size) -> Miss {
+internal fn Miss.new(class: Class, roll: Roll, groups: [Text], ticket: Size) -> Miss {
   proved require promises.is_valid_class(class) and roll.belongs_to(class)
   proved require matching.refuses(class, roll, groups, ticket)
   claim result.class == class.name and result.counts_seats(class, roll.seats, groups, ticket)

@@ -3,6 +3,10 @@
 # 2,000 classes of 30. Demand is well above supply, so every class has to end up exactly full.
 set -eu
 
+work=$(mktemp -d)
+trap 'rm -rf "$work"' EXIT
+cd "$work"
+
 awk 'BEGIN {
   print "class,capacity,priority,reserved"
   for (c = 0; c < 2000; c++) printf "c%d,30,g%d;g%d,g1=5;g2=5;g3=5\n", c, c % 7, (c + 3) % 7

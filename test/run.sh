@@ -2,7 +2,10 @@
 # Runs the built program, $PROGRAM, on the files in example/.
 set -eu
 
-cp "$(dirname "$0")"/../example/*.csv .
+work=$(mktemp -d)
+trap 'rm -rf "$work"' EXIT
+cp example/*.csv "$work"
+cd "$work"
 
 "$PROGRAM" assign classes.csv learners.csv --seed spring > out
 diff - out <<'END'

@@ -1,7 +1,7 @@
 // What the numbers in a Miss say about the seats of its class.
 part of reasons
 
-pub spec fn Miss.counts_seats(
+internal spec fn Miss.counts_seats(
   self,
   class: Class,
   seats: [Seat],
@@ -25,7 +25,7 @@ pub spec fn Miss.counts_seats(
 }
 
 // This describes the class's reserve at `at`.
-pub spec fn OwnReserve.counts_seats(
+internal spec fn OwnReserve.counts_seats(
   self,
   class: Class,
   at: Int,
@@ -41,7 +41,12 @@ pub spec fn OwnReserve.counts_seats(
     and @rivals.counts_seats(seats, reserve, Standing { tier: tier_of(class, groups), ticket })
 }
 
-pub spec fn Rivals.counts_seats(self, seats: [Seat], reserve: Size?, standing: Standing) -> Bool {
+internal spec fn Rivals.counts_seats(
+  self,
+  seats: [Seat],
+  reserve: Size?,
+  standing: Standing,
+) -> Bool {
   @by_priority
       == seats.count(seat => seat.reserve == reserve and seat.holder.standing.tier < standing.tier)
     and @by_lottery == seats.count(

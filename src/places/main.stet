@@ -1,10 +1,8 @@
 // The `places` command, which runs the matcher on two CSV files.
 import cli
 import io
+import places { Outcome, StrayGroups, explain, stray_groups }
 import system
-import ./enrollment { StrayGroups, stray_groups }
-import ./explanation { explain }
-import ./matcher { Outcome }
 import ./sheets
 
 // Shares out the places in evening classes.
@@ -52,7 +50,7 @@ fn outcomes_for(inputs: Inputs) -> List<Outcome> {
     fail Failure.invalid("{inputs.learners}: {e}")
   }
 
-  outcomes = matcher.assign(classes, learners, inputs.seed) catch problem {
+  outcomes = places.assign(classes, learners, inputs.seed) catch problem {
     fail Failure.invalid("{problem}")
   }
 

@@ -1,8 +1,7 @@
 // Reads classes and learners from CSV, and writes outcomes as CSV.
 import csv
+import places { Class, Learner, Outcome, Reserve }
 import unicode
-import ./enrollment { Class, Learner, Reserve }
-import ./matcher { Outcome }
 
 // Every column is required, even if it's empty, so that a misspelled heading can't drop a reserve.
 data ClassRow { class: Text, capacity: Text, priority: Text, reserved: Text }

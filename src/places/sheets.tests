@@ -1,4 +1,4 @@
-import ./samples { mixed_terms, spring_term }
+import ../samples { mixed_terms, spring_term }
 
 const class_header = "class,capacity,priority,reserved\n"
 
@@ -67,7 +67,7 @@ test "any text is read or refused, with no panic" (text: Text) {
 
 test "outcomes are written a row for each learner" {
   term = spring_term()
-  expect write_outcomes(matcher.assign(term.classes, term.learners, term.seed)) == """
+  expect write_outcomes(places.assign(term.classes, term.learners, term.seed)) == """
     learner,lottery,class,choice,place,reserved for
     Ann,2,Yoga,2,open,
     Bob,1,Art,1,released,
@@ -80,7 +80,7 @@ test "outcomes are written a row for each learner" {
 
 test "each row has its own outcome's lottery number, class, choice and place" {
   for term in mixed_terms(200) {
-    outcomes = matcher.assign(term.classes, term.learners, term.seed)
+    outcomes = places.assign(term.classes, term.learners, term.seed)
     expect write_outcomes(outcomes).lines()[1..].map(line => copy line) == outcomes.map(outcome => {
       start = "{outcome.learner},{outcome.lottery_number}"
       got = outcome.placement else return "{start},,,,"

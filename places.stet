@@ -1,0 +1,47 @@
+// Shares out the places in evening classes, and explains each learner's result.
+pub module
+
+import ./src/enrollment
+import ./src/explanation
+import ./src/matcher
+import ./src/promises
+import ./src/reasons
+
+pub type Class = enrollment.Class
+pub type Reserve = enrollment.Reserve
+pub type Learner = enrollment.Learner
+pub type Problem = enrollment.Problem
+pub type StrayGroups = enrollment.StrayGroups
+
+pub type Outcome = matcher.Outcome
+pub type Placement = matcher.Placement
+pub type Place = matcher.Place
+pub type Miss = reasons.Miss
+pub type OwnReserve = reasons.OwnReserve
+pub type Rivals = reasons.Rivals
+
+// Returns an outcome for each learner, in the order given. `seed` decides the lottery.
+pub fn assign(classes: [Class], learners: [Learner], seed: Str) -> List<Outcome> fails Problem {
+  claim succeeds == promises.are_valid(classes, learners)
+  claim never panics
+  claim terminates
+  claim if succeeds { promises.follows_lottery(learners, seed, result) }
+  claim if succeeds {
+    every row, outcome in result { promises.follows_choices(learners[row], outcome) }
+  }
+
+  claim if succeeds {
+    every class in classes { promises.are_kept_in(class, learners, result) }
+  }
+
+  matcher.assign(classes, learners, seed)
+}
+
+// Puts an outcome into a few lines for the learner to read, each of which ends with a line break.
+pub fn explain(outcome: Outcome) -> Text { explanation.explain(outcome) }
+
+// Finds the groups that only the classes name, or only the learners. `assign` allows those, so show
+// them to the registrar: a misspelled group would silently cost its members their claim.
+pub fn stray_groups(classes: [Class], learners: [Learner]) -> StrayGroups {
+  enrollment.stray_groups(classes, learners)
+}
