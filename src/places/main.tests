@@ -73,3 +73,12 @@ test "a group that may be misspelled gets a warning, and the run goes on" with s
     }
   })
 }
+
+// On a terminal, this name would move up a line and rub out Ann's row.
+test "a name can't change what the registrar sees of other rows" with scenarios {
+  with_tool(() => {
+    write_file("l.csv", "learner,groups,choices\nAnn,local,Art\n\u{1b}[A\u{1b}[2KBob,,Art\n")
+    rows = run_command("assign c.csv l.csv --seed spring").stdout
+    expect rows.lines()[2].starts_with("\u{fffd}[A\u{fffd}[2KBob,")
+  })
+}
