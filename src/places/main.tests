@@ -82,3 +82,38 @@ test "a name can't change what the registrar sees of other rows" with scenarios 
     expect rows.lines()[2].starts_with("\u{fffd}[A\u{fffd}[2KBob,")
   })
 }
+
+// Runs both commands with `mark` in the name of each learner, class and group, and then provokes
+// the refusals that quote a name. Returns all that was printed.
+fn printed_with(mark: Char) -> Text {
+  var printed = ""
+  with_tool(() => {
+    marked_classes =
+      "class,capacity,priority,reserved\n\"A{mark}a\",1,\"g{mark}g\",\"g{mark}g=1\"\n"
+    applying = "\"g{mark}g; stray{mark}g\",\"A{mark}a\"\n"
+    marked_learners = "learner,groups,choices\n\"B{mark}b\",{applying}\"C{mark}c\",{applying}"
+    for (more_classes, more_learners, exit_code) in [
+      (Text(), Text(), u8(0)),
+      (Text(), "\"D{mark}d\",,\"no{mark}class\"\n", u8(1)),
+      ("Yoga,1,,\"no{mark}number\"\n", Text(), u8(1)),
+    ] {
+      write_file("c.csv", marked_classes + more_classes)
+      write_file("l.csv", marked_learners + more_learners)
+      for command in ["assign", "explain"] {
+        ran = run_command("{command} c.csv l.csv --seed spring")
+        expect ran.exit_code == exit_code
+        printed += ran.stdout + ran.stderr
+      }
+    }
+  })
+
+  printed
+}
+
+test "no name adds a line or a control character to anything that's printed" with scenarios {
+  mark = Char.of(u32(each(each(0..0x20), each(0x7f..0xa0), each(0x2028..0x202f))))
+    else panic("these are all characters")
+  printed = printed_with(mark)
+  expect printed.chars.all(c => c == '\n' or not c.is_unsafe_to_print())
+  expect printed.count("\n") == printed_with('x').count("\n")
+}
