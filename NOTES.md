@@ -28,3 +28,4 @@ SPEC.md leaves these to the builder, or is silent. Each has an answer for now, w
 - The files are UTF-8, with commas between cells. Every column is required, even if it's empty. Headings may be in any order or case, and other columns and empty rows are ignored.
 - In the files, a name of a class or a group can't have a semicolon, and a reserved group's can't have `=`.
 - `assign` lists learners in the order given, and puts a `'` before a cell that a spreadsheet would run as a formula.
+- In both commands' results, a line break, another control character or a direction mark in a name is shown as U+FFFD. The lottery uses the name as it was given.

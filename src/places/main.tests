@@ -102,7 +102,7 @@ fn printed_with(mark: Char) -> Text {
       for command in ["assign", "explain"] {
         ran = run_command("{command} c.csv l.csv --seed spring")
         expect ran.exit_code == exit_code
-        printed += ran.stdout + ran.stderr
+        printed += ran.stdout + ran.stderr.replace("\t", " ")  // A message may keep its tabs.
       }
     }
   })

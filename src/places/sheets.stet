@@ -1,6 +1,7 @@
 // Reads classes and learners from CSV, and writes outcomes as CSV.
 import csv
 import places { Class, Learner, Outcome, Reserve }
+import printf
 import unicode
 
 // Every column is required, even if it's empty, so that a misspelled heading can't drop a reserve.
@@ -97,7 +98,8 @@ pub fn write_outcomes(outcomes: [Outcome]) -> Text {
       cells.grow_by(4, "")
     }
 
-    writer.write_row(cells)
+    // Learners type their own names, so one could otherwise rewrite other rows on a terminal.
+    writer.write_row(cells.map(cell => printf.replace_control_chars(cell)))
   }
 
   writer.take_text()
