@@ -99,3 +99,18 @@ test "a name can't run as a formula" {
   outcome = Outcome { learner: "=1+1", lottery_number: 1, placement: none, misses: [] }
   expect write_outcomes([outcome]).contains("'=1+1")
 }
+
+test "an empty row is ignored above the headings, and when it's short" {
+  text = each(",,\nlearner,groups,choices\nAnn,,Art\n", "learner,groups,choices\nAnn,,Art\n \n")
+  expect read_learners(text) == [Learner { name: "Ann", choices: ["Art"] }]
+}
+
+test "other columns may share a heading" {
+  expect read_learners("learner,Phone,groups,choices,Phone\nAnn,555,,Art,556\n")
+    == [Learner { name: "Ann", choices: ["Art"] }]
+}
+
+test "a missing column is reported on the line of the headings" {
+  expect class_error("\n\nclass,capacity,priority\n")
+    == `line 3: there's no column named "reserved"`
+}
