@@ -1,3 +1,4 @@
+import random
 import ../samples { mixed_terms, spring_term }
 
 const class_header = "class,capacity,priority,reserved\n"
@@ -113,4 +114,52 @@ test "other columns may share a heading" {
 test "a missing column is reported on the line of the headings" {
   expect class_error("\n\nclass,capacity,priority\n")
     == `line 3: there's no column named "reserved"`
+}
+
+// Writes the rows with other columns among theirs, in any order, and with empty rows anywhere.
+fn cluttered(rows: [List<Text>], edit rng: random.Rng) -> Text {
+  others: List<Text> = ["", " ", "note", "Note", "phone"]
+  blanks: List<Text> = ["", " ", "\t", "\u{a0}", `""`]
+  var order = List.filled_by(rows[0].size + rng.below(4), at => at)
+  rng.shuffle(edit order)
+
+  var lines = List<Text>()
+  for row in rows {
+    var cells = copy row
+    while cells.size < order.size { cells.push(others[rng.below(others.size)]) }
+    lines.push(order.map(at => cells[at]).join(","))
+  }
+
+  for _ in 0..rng.below(4) {
+    empty_row = List.filled(1 + rng.below(order.size + 2), blanks[rng.below(blanks.size)])
+    lines.insert(rng.below(lines.size + 1), empty_row.join(","))
+  }
+
+  lines.join(if rng.below(2) == 0 { "\n" } else { "\r\n" })
+}
+
+test "other columns and empty rows never change what's read" (seed: Int) {
+  var rng = random.new(seed)
+  classes: List<List<Text>> = [
+    ["Class", "capacity", " priority", "RESERVED"],
+    ["Art", "3", "returning", "carers=1; out of work=1"],
+    ["Yoga", "1", "", ""],
+  ]
+  var learners: List<List<Text>> = [["learner", "Groups ", "choices"]]
+  for learner in spring_term().learners {
+    learners.push([learner.name, learner.groups.join(";"), learner.choices.join(";")])
+  }
+
+  expect read_classes(cluttered(classes, edit rng)) == spring_term().classes
+  expect read_learners(cluttered(learners, edit rng)) == spring_term().learners
+}
+
+// Reading any of these could silently drop someone's choice.
+test "a repeated column that's needed is refused, and so is a row of the wrong length" {
+  expect read_learners(
+    "learner,groups,choices,{each("choices", " Choices")}\nAnn,,Art,Yoga\n"
+  ) fails csv.ParseError { line: 1, kind: :duplicate_column }
+  expect read_learners(
+    "learner,groups,choices\n{each("Ann,,Art,Yoga", "Ann,Art")}\n"
+  ) fails csv.ParseError { line: 2, kind: :wrong_cell_count }
 }
