@@ -25,7 +25,7 @@ SPEC.md leaves these to the builder, or is silent. Each has an answer for now, w
 - Among those who have no reserved place, the strongest are said to have the open places, and the rest the released ones.
 - The order of a class's reserves never changes who gets in, but it can change which reserve a learner in two groups is said to use.
 - An explanation counts the learners who came first, and never names them.
-- The files are UTF-8, with commas between cells. Every column is required, even if it's empty. Headings may be in any order or case, and other columns and empty rows are ignored.
+- The files are UTF-8, with commas between cells. Every column is required, even if it's empty. Headings may be in any order or case, and other columns and empty rows are ignored. A required heading can't be repeated, and a row that isn't empty needs a cell for each heading.
 - In the files, a name of a class or a group can't have a semicolon, and a reserved group's can't have `=`.
 - `assign` lists learners in the order given, and puts a `'` before a cell that a spreadsheet would run as a formula.
 - In both commands' results, a line break, another control character or a direction mark in a name is shown as U+FFFD. The lottery uses the name as it was given.

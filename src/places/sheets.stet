@@ -1,15 +1,9 @@
 // Reads classes and learners from CSV, and writes outcomes as CSV.
+import arrays
 import csv
 import places { Class, Learner, Outcome, Reserve }
 import printf
 import unicode
-
-// Every column is required, even if it's empty, so that a misspelled heading can't drop a reserve.
-data ClassRow { class: Text, capacity: Text, priority: Text, reserved: Text }
-data LearnerRow { learner: Text, groups: Text, choices: Text }
-
-ClassRow is csv.Csv
-LearnerRow is csv.Csv
 
 pub data BadCell { line: Int, message: Text }
 
@@ -19,52 +13,71 @@ pub BadCell is Shown {
 
 pub fn read_classes(text: Str) -> List<Class> {
   var classes = List<Class>()
-  for (line, row) in read_rows<ClassRow>(text, ["class", "capacity", "priority", "reserved"]) {
+  for (line, cells) in read_rows(text, ["class", "capacity", "priority", "reserved"]) {
+    [name, size, priority, reserved] = cells
+
     // Nobody could choose such a class, since a semicolon separates their choices.
-    if row.class.has(';') {
+    if name.has(';') {
       fail BadCell { line, message: "a class's name can't have a semicolon" }
     }
 
-    capacity = read_count(row.capacity)
+    capacity = read_count(size)
       else fail BadCell { line, message: "the capacity must be a whole number, 0 or more" }
 
     var reserves = List<Reserve>()
-    for item in read_list(row.reserved) {
+    for item in read_list(reserved) {
       message = "write a reserve as GROUP=PLACES, and not \"{item}\""
       reserves.push(read_reserve(item) else fail BadCell { line, message })
     }
 
-    name = unicode.trim(row.class)
-    classes.push(Class { name, capacity, priority: read_list(row.priority), reserves })
+    classes.push(Class { name, capacity, priority: read_list(priority), reserves })
   }
 
   classes
 }
 
 pub fn read_learners(text: Str) -> List<Learner> {
-  read_rows<LearnerRow>(text, ["learner", "groups", "choices"]).map(((_, row)) => Learner {
-    name: unicode.trim(row.learner),
-    groups: read_list(row.groups),
-    choices: read_list(row.choices),
+  read_rows(text, ["learner", "groups", "choices"]).map(((_, cells)) => {
+    [name, groups, choices] = cells
+    Learner { name, groups: read_list(groups), choices: read_list(choices) }
   })
 }
 
-// Returns each row that isn't empty, with the number of its line.
-fn read_rows<Row: csv.Csv + Owned>(text: Str, columns: [Str]) -> List<(Int, Row)> {
-  var reader = csv.named_reader(text, ','), rows = List<(Int, Row)>()
-  reader.rename_columns(name => unicode.trim(name).lower_ascii())
-  for column in columns {
-    if not reader.names.has(column) {
-      fail BadCell { line: 1, message: "there's no column named \"{column}\"" }
-    }
-  }
+// Returns the number of each row's line, and its trimmed cells in these columns. This doesn't use
+// csv.named_reader, which refuses some empty rows, and a repeated heading on any other column.
+fn read_rows<n>(text: Str, columns: [Str; n]) -> List<(Int, [Text; n])> {
+  var reader = csv.reader(text, ','), rows = List<(Int, [Text; n])>()
+  if not next_row(edit reader) { fail BadCell { line: 1, message: "there are no headings" } }
+  headings = reader.row.map(heading => unicode.trim(heading).lower_ascii())
+  positions = arrays.map(columns, column => find_column(column, headings, reader.line))
 
-  while reader.next() {
-    if reader.row.all(cell => cell.is_blank()) { continue }
-    rows.push((reader.line, reader.decode<Row>()))
+  while next_row(edit reader) {
+    if reader.row.size != headings.size {
+      fail csv.ParseError { line: reader.line, kind: :wrong_cell_count }
+    }
+
+    rows.push((reader.line, arrays.map(positions, at => copy unicode.trim(reader.row[at]))))
   }
 
   rows
+}
+
+// Moves to the next row that isn't empty, or returns false if there's none.
+fn next_row(edit reader: csv.Reader) -> Bool {
+  while reader.next() {
+    if reader.row.any(cell => not cell.is_blank()) { return true }
+  }
+
+  false
+}
+
+// Every column is required, even if it's empty, so that a misspelled heading can't drop a reserve.
+fn find_column(column: Str, headings: [Text], line: Size) -> Size {
+  if headings.count(heading => heading == column) > 1 {
+    fail csv.ParseError { line, kind: :duplicate_column }
+  }
+
+  headings.find(column) else fail BadCell { line, message: "there's no column named \"{column}\"" }
 }
 
 fn read_list(cell: Str) -> List<Text> {
