@@ -117,3 +117,12 @@ test "no name adds a line or a control character to anything that's printed" wit
   expect printed.chars.all(c => c == '\n' or not c.is_unsafe_to_print())
   expect printed.count("\n") == printed_with('x').count("\n")
 }
+
+test "a learner is found by their name as the file has it, spaces and all" with scenarios {
+  name = "{each("", " ", "\t", "\u{a0}")}Ann Lee{each("", " ", "\t", "\u{a0}")}"
+  with_tool(() => {
+    write_file("l.csv", "learner,groups,choices\n{name},local,\n")
+    expect run_command("explain c.csv l.csv --seed spring --learner '{name}'")
+      == CommandResult { stdout: "Ann Lee, lottery number 1\n  You chose no classes.\n" }
+  })
+}
