@@ -3,6 +3,7 @@ import cli
 import io
 import places { Outcome, StrayGroups, explain, stray_groups }
 import system
+import unicode
 import ./sheets
 
 // Shares out the places in evening classes.
@@ -66,7 +67,8 @@ fn warn_about(strays: StrayGroups) {
 fn warn(message: Str) { Log.line("places: warning: {system.unquoted_line(message)}") }
 
 fn explanations(outcomes: [Outcome], learner: Text?) -> Text {
-  name = learner else return outcomes.map(explain).join("\n")
+  typed = learner else return outcomes.map(explain).join("\n")
+  name = unicode.trim(typed)
   found = outcomes.first_where(outcome => outcome.learner == name)
     else fail Failure.invalid("there's no learner named \"{name}\"")
   explain(found)
