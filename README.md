@@ -34,7 +34,7 @@ Semicolons separate the items in a cell. Priority groups go strongest first, and
       Choice 1, Yoga, is full. You have no priority group there.
         1 open place went to 1 learner with equal priority and a lower lottery number.
 
-Without `--learner`, it explains everyone's result. Warnings go to standard error, and point out groups that may be misspelled. The exit code is 1 for a mistake in the data, 2 for a wrong command line or a file that can't be read, and 3 if the output couldn't be written.
+Without `--learner`, it explains everyone's result. Warnings go to standard error, and point out groups that may be misspelled. The exit code is 1 for a mistake in the data, 2 for a wrong command line or a file that can't be read, and 3 if the output couldn't be written. If a pipe is closed early, as by `| head`, it ends quietly with 141.
 
 ## The library
 `places.assign` returns each learner's class, their kind of place, and who has the places in each better choice. It fails with a `places.Problem` if the lists have a mistake. It reads and writes nothing. Add it to your project with `stet add DIR center/places`, where DIR is this folder:
@@ -78,6 +78,8 @@ The proofs start at the lists and stop at the outcomes, so they don't cover the 
 - That a refusal names the right mistake, and the warnings about groups.
 - The words of an explanation, and that they carry the outcome's numbers.
 - Reading and writing the files, and the command's options and exit codes.
+- That a name can't add lines to what's printed, or send commands to a terminal.
+- That another project can add the library, and run the example above.
 
 ## Speed
-The time grows with the number of choices times the size of the classes. 200,000 learners with 10 choices each, among classes of 30, take about 3 seconds. Two classes of 20,000, with 100,000 applicants, take about a minute.
+The time grows with the number of choices times the size of the classes, and with the number of reserves in a class. 200,000 learners with 10 choices each, among classes of 30, take 3 or 4 seconds. Two classes of 20,000, with 100,000 applicants, take a minute or two.
