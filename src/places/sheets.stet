@@ -1,5 +1,4 @@
 // Reads classes and learners from CSV, and writes outcomes as CSV.
-import arrays
 import csv
 import places { Class, Learner, Outcome, Reserve }
 import printf
@@ -14,7 +13,7 @@ pub BadCell is Shown {
 pub fn read_classes(text: Str) -> List<Class> {
   var classes = List<Class>()
   for (line, cells) in read_rows(text, ["class", "capacity", "priority", "reserved"]) {
-    [name, size, priority, reserved] = cells
+    [name, size, priority, reserved] = cells else panic("a row has a cell for each column")
 
     // Nobody could choose such a class, since a semicolon separates their choices.
     if name.has(';') {
@@ -38,25 +37,25 @@ pub fn read_classes(text: Str) -> List<Class> {
 
 pub fn read_learners(text: Str) -> List<Learner> {
   read_rows(text, ["learner", "groups", "choices"]).map(((_, cells)) => {
-    [name, groups, choices] = cells
+    [name, groups, choices] = cells else panic("a row has a cell for each column")
     Learner { name, groups: read_list(groups), choices: read_list(choices) }
   })
 }
 
 // Returns the number of each row's line, and its trimmed cells in these columns. This doesn't use
 // csv.named_reader, which refuses some empty rows, and a repeated heading on any other column.
-fn read_rows<n>(text: Str, columns: [Str; n]) -> List<(Int, [Text; n])> {
-  var reader = csv.reader(text, ','), rows = List<(Int, [Text; n])>()
+fn read_rows(text: Str, columns: [Str]) -> List<(Int, List<Text>)> {
+  var reader = csv.reader(text, ','), rows = List<(Int, List<Text>)>()
   if not next_row(edit reader) { fail BadCell { line: 1, message: "there are no headings" } }
   headings = reader.row.map(heading => unicode.trim(heading).lower_ascii())
-  positions = arrays.map(columns, column => find_column(column, headings, reader.line))
+  positions = columns.map(column => find_column(column, headings, reader.line))
 
   while next_row(edit reader) {
     if reader.row.size != headings.size {
       fail csv.ParseError { line: reader.line, kind: :wrong_cell_count }
     }
 
-    rows.push((reader.line, arrays.map(positions, at => copy unicode.trim(reader.row[at]))))
+    rows.push((reader.line, positions.map(at => copy unicode.trim(reader.row[at]))))
   }
 
   rows
