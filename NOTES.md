@@ -8,7 +8,7 @@ SPEC.md leaves these to the builder, or is silent. Each has an answer for now, w
 - **What if a learner qualifies for two reserves of a class?** They use one place, in whichever reserve lets the most reserved places go to members.
 - **Are priority groups a condition of entry?** No. Anyone may rank any class, and a learner in none of its priority groups comes after those who are in one.
 - **Are two names that look alike one learner?** No. Names that differ only in case, by an invisible character or in how an accent is encoded are different learners, with no warning. Someone who applies under two gets two lottery numbers, and may get two classes. Refusing such names would stop that, but would also refuse two real people. Student numbers avoid both.
-- **Should `assign`'s CSV suit Excel or other programs?** Other programs, except that formulas are disarmed. So opening it in Excel may turn the student number 007 into 7, round a long one, read the group 3-4 as a date, or garble accents, unless it's imported as UTF-8 text. A `'` before such cells and a byte-order mark would stop that, but the names would no longer match the register's.
+- **Should `assign`'s CSV stop a spreadsheet from changing names?** No, it only disarms formulas. So opening it in Excel may turn the student number 007 into 7, round a long one, read the group 3-4 as a date, or garble accents, unless it's imported as UTF-8 text. A `'` before such cells and a byte-order mark would stop that, but the names would no longer match the register's.
 - **May an explanation reveal a classmate's group?** It names nobody, but gives exact counts. If every place in a class is reserved and taken, a learner who missed it can tell that everyone in it is in a reserved group. Hiding such counts would leave those places unexplained.
 
 ## Rules that must always hold
