@@ -1,26 +1,29 @@
 # Notes
 
 ## Open questions
-SPEC.md leaves these to the builder, or is silent. Each has an answer for now, which the registrar may want to change.
-
-- **Do reserved or open places fill first?** Reserved ones. So a reserve is a guaranteed minimum: a member who would have won an open place anyway still uses a reserved one. Filling open places first would let more members in.
-- **How are ties broken?** By one lottery for all classes, drawn from a seed that the registrar gives. A learner who is unlucky in one class is unlucky in all of them.
-- **What if a learner qualifies for two reserves of a class?** They use one place, in whichever reserve lets the most reserved places go to members.
-- **Are priority groups a condition of entry?** No. Anyone may rank any class, and a learner in none of its priority groups comes after those who are in one.
-- **Are two names that look alike one learner?** No. Names that differ only in case, by an invisible character or in how an accent is encoded are different learners, with no warning. Someone who applies under two gets two lottery numbers, and may get two classes. Refusing such names would stop that, but would also refuse two real people. Student numbers avoid both.
-- **Should `assign`'s CSV stop a spreadsheet from changing names?** No, it only disarms formulas. So opening it in Excel may turn the student number 007 into 7, round a long one, read the group 3-4 as a date, or garble accents, unless it's imported as UTF-8 text. A `'` before such cells and a byte-order mark would stop that, but the names would no longer match the register's.
-- **May an explanation reveal a classmate's group?** It names nobody, but gives exact counts. If every place in a class is reserved and taken, a learner who missed it can tell that everyone in it is in a reserved group. Hiding such counts would leave those places unexplained.
+- **Should a later round check that RESULTS is the latest, and whole?** It can't today, since nothing else records a round. Given an older round's file, or one that has lost the rows with the highest lottery numbers, it takes the missing learners for late applicants, and their places aren't kept. They show as `new` in the `change` column. Stopping that would need a record of the rounds, or a list of the late applicants.
 
 ## Rules that must always hold
+A *keeper* is a learner who ends a later round in the class that they had before it, and theirs is a *kept* place.
+
 1. Nobody gets more than one class, or a class that they didn't ask for.
 2. No class is overfilled.
 3. No seat is left empty that someone would rather have.
-4. Nobody misses a class that they preferred while a place there that they qualified for goes to someone with a weaker claim to it. That includes released places, even for a learner who already has a later choice.
-5. A reserved place goes to someone outside its group only if no member who wants it can be fitted in, even by moving others between reserves.
-6. The same classes, learners and seed always give the same result, in whatever order they're listed.
+4. Nobody misses a class that they preferred while a place there that they qualified for goes to someone with a weaker claim to it, unless it's a kept place. That includes released places, even for a learner who already has a later choice.
+5. A reserved place goes to someone outside its group only if no member who wants it can be fitted in, even by moving others between reserves. A kept place is never taken away to fit one in.
+6. The same classes, learners, earlier results and seed always give the same result, in whatever order they're listed.
 7. Every learner is told their result, and the true reason for each better choice that they missed.
+8. In a later round, nobody who still lists their earlier class ends with a worse one, or none.
+9. A later round with unchanged lists changes nobody's class or lottery number, whatever its seed.
 
 ## Other rules
+- Reserved places fill before open ones. So a reserve is a guaranteed minimum: a member who would have won an open place anyway still uses a reserved one.
+- One lottery breaks the ties in all classes. It's drawn from a seed that the registrar gives.
+- A learner who qualifies for two reserves of a class uses one place, in whichever reserve lets the most reserved places go to members.
+- Priority groups aren't a condition of entry. Anyone may rank any class, and a learner in none of its priority groups comes after those who are in one.
+- Names that differ only in case, by an invisible character or in how an accent is encoded are different learners, with no warning.
+- `assign`'s CSV only disarms formulas. It doesn't stop a spreadsheet from changing a name, such as the student number 007 into 7.
+- An explanation gives exact counts, even where they reveal that everyone in a class is in a reserved group.
 - Names of learners, classes and groups must match exactly, including their case. The command trims the spaces around them.
 - These are refused: a class or learner with no name or a repeated one, a choice that's unknown or repeated, a group that's repeated in one class's priorities or in its reserves, and reserves that add up to more than the capacity.
 - A class may have no places, and a learner may make no choices. A reserved group needn't be a priority group.
@@ -32,3 +35,13 @@ SPEC.md leaves these to the builder, or is silent. Each has an answer for now, w
 - In the files, a name of a class or a group can't have a semicolon, and a reserved group's can't have `=`.
 - `assign` lists learners in the order given, and puts a `'` before a cell that a spreadsheet would run as a formula.
 - In both commands' results, a line break, another control character or a direction mark in a name is shown as U+FFFD. The lottery uses the name as it was given.
+
+### Later rounds
+- Everyone in the earlier results keeps their lottery number, even after withdrawing. Late applicants take the next numbers, in the usual order under this round's seed.
+- A learner who drops their earlier class from their choices has no claim to keep it. One who only ranks it lower still has.
+- The places that aren't kept go first to those who let one more reserved place be filled by a member, counting the keepers and any moves between reserves, and then to the rest. Within each, priority and then lottery number decide.
+- Kinds of place are worked out afresh among those in the class, and keepers have no advantage in that. So a keeper's kind may change. Even with unchanged lists, a learner in two groups may be said to use their other reserve.
+- An explanation counts a full class's kept places first. Its other lines count only the places that weren't kept.
+- These are refused: a learner or class in the earlier results that isn't in the lists, a learner who's in them twice, lottery numbers that aren't 1 to their number of learners once each, and a class with fewer places than learners who may keep one. That counts those who would have moved to a better class.
+- A name in RESULTS finds the learner or class that `assign` would print that way, and is refused if there are two. It's also found without the `'` that disarms a formula.
+- RESULTS may have headings and no rows. Then everyone is a late applicant.
