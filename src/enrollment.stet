@@ -1,6 +1,6 @@
 // A term's classes and learners, and the checks that they pass before any place is given out.
-import ./lottery
 import ./promises
+import ./rounds { EarlierResult }
 
 pub data Class {
   name: Text,
@@ -29,6 +29,12 @@ pub type Problem =
   | too_many_reserved(class: Text)
   | unknown_choice(learner: Text, class: Text)
   | repeated_choice(learner: Text, class: Text)
+  | unknown_earlier_learner(learner: Text)
+  | unknown_earlier_class(class: Text)
+  | repeated_earlier_learner(learner: Text)
+  | number_out_of_range(learner: Text, highest: Size)
+  | shared_number(learner: Text, other: Text)
+  | too_many_keepers(class: Text)
 
 pub Problem is Shown {
   fn text(self) -> Text {
@@ -42,6 +48,15 @@ pub Problem is Shown {
       :too_many_reserved(class) => "\"{class}\" reserves more places than it has"
       :unknown_choice(learner, class) => "\"{learner}\" chose \"{class}\", which isn't a class"
       :repeated_choice(learner, class) => "\"{learner}\" chose \"{class}\" twice"
+      :unknown_earlier_learner(learner) => "\"{learner}\" is in the earlier results, but isn't a "
+        + "learner. To withdraw them, list them with no choices"
+      :unknown_earlier_class(class) => "\"{class}\" is in the earlier results, but isn't a class"
+      :repeated_earlier_learner(learner) => "\"{learner}\" is in the earlier results twice"
+      :number_out_of_range(learner, highest) =>
+        "the earlier lottery number of \"{learner}\" isn't from 1 to {highest}"
+      :shared_number(learner, other) =>
+        "\"{learner}\" and \"{other}\" have the same earlier lottery number"
+      :too_many_keepers(class) => "\"{class}\" has fewer places than learners who may keep one"
     }
   }
 }
@@ -70,6 +85,7 @@ pub data Entrant {
   name: Text,
   groups: List<Text>,
   choices: List<Size>,  // Positions in the list of classes.
+  earlier: EarlierResult? = none,
 }
 
 // Classes and learners that have passed the checks.
@@ -96,7 +112,13 @@ pub spec fn are_positions_of(positions: [Size], names: [Text], classes: [Class])
     and every choice, at in positions { at < classes.size and classes[at].name == names[choice] }
 }
 
-pub fn Enrollment.new(classes: [Class], learners: [Learner], seed: Str) -> Enrollment {
+// A first round has no `earlier` results.
+pub fn Enrollment.new(
+  classes: [Class],
+  learners: [Learner],
+  seed: Str,
+  earlier: [EarlierResult] = [],
+) -> Enrollment {
   claim succeeds == promises.are_valid(classes, learners)
 
   // Each learner is entered as they were given, and nobody else is.
@@ -141,7 +163,8 @@ pub fn Enrollment.new(classes: [Class], learners: [Learner], seed: Str) -> Enrol
   if names.any(name => name.is_blank()) { fail Problem.unnamed_learner }
   if first_repeat(names) is some(name) { fail Problem.repeated_learner(name) }
 
-  order = lottery.draw(names, seed)
+  results = rounds.find_results(earlier, classes, learners)
+  order = rounds.lottery_order(names, results, earlier.size, seed)
   var entrants = List<Entrant>(), tickets = List.filled(learners.size, Size(0))
   for ticket, row in order {
     invariant entrants.size == ticket and tickets.size == learners.size
@@ -151,10 +174,17 @@ pub fn Enrollment.new(classes: [Class], learners: [Learner], seed: Str) -> Enrol
 
     learner = learners[row]
     choices = learner.find_choices(positions)
-    entrants.push(Entrant { name: learner.name, groups: learner.groups, choices })
+    entrants.push(Entrant {
+      name: learner.name,
+      groups: learner.groups,
+      choices,
+      earlier: results[row],
+    })
+
     tickets[row] = ticket
   }
 
+  rounds.check_room(classes, learners, results)
   Enrollment { classes, entrants, tickets }
 }
 

@@ -1,8 +1,14 @@
 // Terms for tests to share.
 import random
 import ./enrollment { Class, Learner, Reserve }
+import ./rounds { EarlierResult }
 
-pub data Term { classes: List<Class>, learners: List<Learner>, seed: Text }
+pub data Term {
+  classes: List<Class>,
+  learners: List<Learner>,
+  seed: Text,
+  earlier: List<EarlierResult> = [],
+}
 
 // Art has an open place, and one each for carers and for people out of work. The lottery's order is
 // Bob, Ann, Cy, Zoë, Dee.
@@ -22,6 +28,18 @@ pub fn spring_term() -> Term {
     ],
     seed: "spring",
   }
+}
+
+// The round after the spring one, with the same lists.
+pub fn summer_term() -> Term {
+  earlier = [
+    EarlierResult { learner: "Ann", lottery_number: 2, class: "Yoga" },
+    EarlierResult { learner: "Bob", lottery_number: 1, class: "Art" },
+    EarlierResult { learner: "Cy", lottery_number: 3, class: "Art" },
+    EarlierResult { learner: "Dee", lottery_number: 5, class: "Art" },
+    EarlierResult { learner: "Zoë", lottery_number: 4 },
+  ]
+  Term { ..spring_term(), seed: "summer", earlier }
 }
 
 // Returns a small, crowded term. It has few groups, so ties and overlapping reserves are common.
