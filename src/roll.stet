@@ -7,6 +7,9 @@ part proofs/roll
 
 // Where a learner stands in one class's queue. The lower of two standings is the stronger.
 pub data Standing {
+  // This is false for a keeper, who had a place here before this round, and so comes first.
+  must_compete: Bool = true,
+
   // The position of their best priority group, or the number of groups if they've none.
   tier: Size,
   ticket: Size,  // Their position in the lottery, which also says who they are.
@@ -19,7 +22,12 @@ pub data Applicant {
   reserves: List<Size>,  // The positions of the class's reserves that they qualify for.
 }
 
-pub fn Applicant.new(class: Class, groups: [Text], ticket: Size) -> Applicant {
+pub fn Applicant.new(
+  class: Class,
+  groups: [Text],
+  ticket: Size,
+  is_keeper: Bool = false,
+) -> Applicant {
   claim result.standing.ticket == ticket and result.is_from(class, groups)
 
   tier = class.priority.find_where(group => groups.has(group)) else class.priority.size
@@ -28,7 +36,7 @@ pub fn Applicant.new(class: Class, groups: [Text], ticket: Size) -> Applicant {
     if groups.has(reserve.group) { reserves.push(at) }
   }
 
-  Applicant { standing: Standing { tier, ticket }, reserves }
+  Applicant { standing: Standing { must_compete: not is_keeper, tier, ticket }, reserves }
 }
 
 // This is how a learner who is in these groups applies to the class.
@@ -145,7 +153,7 @@ pub fn Roll.new(class: Class) -> Roll {
 }
 
 // Considers one more applicant. If the class was already full, returns the one who has to go, who
-// may be the newcomer.
+// may be the newcomer. The class must have a place for each keeper.
 pub fn Roll.consider(edit self, take applicant: Applicant) -> Applicant? {
   proved require @is_settled() and held_by(@seats, applicant.standing.ticket) == 0
   proved require every reserve in applicant.reserves { reserve < @quotas.size }
@@ -169,6 +177,20 @@ pub fn Roll.consider(edit self, take applicant: Applicant) -> Applicant? {
 
   claim keeps_refusals(old self, self)
 
+  @admit(applicant)
+  if @seats.size <= @capacity { return none }
+
+  proof has_general_seat(self)
+  weakest = @weakest_in(none) else panic("a class reserves no more places than it has")
+  if @standing(weakest).must_compete {
+    @seats.swap_remove(weakest).holder
+  } else {
+    @remove_weakest()
+  }
+}
+
+// Seats one more applicant, even if that overfills the class.
+fn Roll.admit(edit self, take applicant: Applicant) {
   var seeker: Size = @seats.size
   @seats.push(Seat { holder: applicant })
   spec joined = self
@@ -196,12 +218,20 @@ pub fn Roll.consider(edit self, take applicant: Applicant) -> Applicant? {
   prove every ticket: Size { held_by(@seats, ticket) == held_by(joined.seats, ticket) } by {
     same_holders_same_counts(joined, self, ticket)
   }
+}
 
-  if @seats.size <= @capacity { return none }
+// Keepers hold every general seat, so a member has to go, and their place stays released.
+fn Roll.remove_weakest(edit self) -> Applicant {
+  weakest = @seats.find_max_by(seat => seat.holder.standing) else panic("the class is overfilled")
+  loser = @seats.swap_remove(weakest).holder
 
-  proof has_general_seat(self)
-  weakest = @weakest_in(none) else panic("a class reserves no more places than it has")
-  @seats.swap_remove(weakest).holder
+  // Those who were refused after this member may have been refused for want of their place, which
+  // is now free. They still can't get in, since everyone who is left is stronger.
+  for edit cutoff in @cutoffs {
+    if not is_cut_off(loser.standing, cutoff) { cutoff = none }
+  }
+
+  loser
 }
 
 // Gives the holder of a general seat a reserved place, if one is free or has a weaker holder.

@@ -1,11 +1,11 @@
 import ./enrollment { Reserve }
 
 // Has learners apply in the order given, each with a ticket and groups. Returns the tickets of
-// those who are turned away, in order.
-fn turned_away(class: Class, applicants: [(Size, List<Text>)]) -> List<Size> {
+// those who are turned away, in order. `keepers` are the tickets that had a place before.
+fn turned_away(class: Class, applicants: [(Size, List<Text>)], keepers: [Size] = []) -> List<Size> {
   var roll = Roll(class), tickets = List<Size>()
   for (ticket, groups) in applicants {
-    if roll.consider(Applicant(class, groups, ticket)) is some(loser) {
+    if roll.consider(Applicant(class, groups, ticket, keepers.has(ticket))) is some(loser) {
       tickets.push(loser.standing.ticket)
     }
   }
@@ -85,4 +85,37 @@ test "a chain of moves can run through every reserve, to the only free place" {
 test "a reserve that has refused someone still gives up a member who can move elsewhere" {
   applicants: List<(Size, List<Text>)> = [(2, ["a"]), (3, ["a"]), (0, []), (1, ["a", "b"])]
   expect turned_away(reserving(["a", "b"], 2), applicants) == [3, 0]
+}
+
+test "a keeper comes before every priority group" {
+  expect turned_away(art, [(0, ["returning"]), (1, ["returning"]), (2, [])], keepers: [2]) == [1]
+}
+
+test "a keeper holds on to a released place that a member wants" {
+  class = reserving(["carer"], 1)
+  expect turned_away(class, [(1, []), (0, ["carer"])], keepers: [1]) == [0]
+  expect turned_away(class, [(0, ["carer"]), (1, [])], keepers: [1]) == [0]
+}
+
+test "a keeper who is a member fills the reserve, so another member has no first call" {
+  applicants: List<(Size, List<Text>)> = [(0, []), (1, ["carer"]), (2, ["carer"])]
+  expect turned_away(reserving(["carer"], 2), applicants, keepers: [2]) == [1]
+}
+
+test "a keeper changes reserves to let a member in" {
+  applicants: List<(Size, List<Text>)> = [(2, ["a", "b"]), (0, []), (1, ["a"])]
+  expect turned_away(reserving(["a", "b"], 2), applicants, keepers: [2]) == [0]
+}
+
+test "members of different groups compete for the places that keepers leave" {
+  applicants: List<(Size, List<Text>)> = [
+    (3, ["a"]),
+    (4, ["a"]),
+    (2, ["b"]),
+    (9, []),
+    (5, ["a"]),
+    (0, []),
+    (1, ["a"]),
+  ]
+  expect turned_away(reserving(["a", "b"], 2), applicants, keepers: [9]) == [4, 3, 5, 0, 2]
 }
