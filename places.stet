@@ -6,6 +6,9 @@ import ./src/explanation
 import ./src/matcher
 import ./src/promises
 import ./src/reasons
+import ./src/rounds
+
+pub type EarlierResult = rounds.EarlierResult
 
 pub type Class = enrollment.Class
 pub type Reserve = enrollment.Reserve

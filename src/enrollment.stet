@@ -88,6 +88,11 @@ pub data Entrant {
   earlier: EarlierResult? = none,
 }
 
+// They had a place in this class before this round.
+pub fn Entrant.had(self, class: Class) -> Bool {
+  @earlier is some(past) and past.class is some(name) and name == class.name
+}
+
 // Classes and learners that have passed the checks.
 pub type Enrollment {
   pub readonly classes: List<Class>,

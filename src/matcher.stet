@@ -6,6 +6,7 @@ import ./promises { Candidate }
 import ./proofs/counting
 import ./reasons { Miss, Rivals }
 import ./roll { Roll, Seat, Standing, held_in }
+import ./rounds { EarlierResult }
 
 part proofs/matcher, proofs/reserves
 
@@ -14,6 +15,7 @@ pub data Outcome {
   lottery_number: Int,  // Number 1 is the luckiest.
   placement: Placement?,
   misses: List<Miss>,  // One for each choice that they would rather have had, favorite first.
+  earlier: EarlierResult? = none,  // This is none in a first round, and for a late applicant.
 }
 
 pub data Placement {
@@ -25,8 +27,14 @@ pub data Placement {
 // A released place is a reserved one that no member took.
 pub type Place = open | released | reserved(group: Text)
 
-// Returns an outcome for each learner, in the order given. `seed` decides the lottery.
-pub fn assign(classes: [Class], learners: [Learner], seed: Str) -> List<Outcome> {
+// Returns an outcome for each learner, in the order given. `seed` decides the lottery. A first
+// round has no `earlier` results.
+pub fn assign(
+  classes: [Class],
+  learners: [Learner],
+  seed: Str,
+  earlier: [EarlierResult] = [],
+) -> List<Outcome> {
   // Valid lists are always accepted, and no others are.
   claim succeeds == promises.are_valid(classes, learners)
   claim never panics
@@ -61,13 +69,25 @@ pub fn assign(classes: [Class], learners: [Learner], seed: Str) -> List<Outcome>
     }
   }
 
-  enrollment = Enrollment(classes, learners, seed)
+  enrollment = Enrollment(classes, learners, seed, earlier)
   matched = matching.run(enrollment)
-  places = find_places(enrollment, matched)
+
+  // Being a keeper gets a learner into a class, but has no say in their kind of place.
+  rolls = matched.rolls.map(roll => roll.reseated())
+  places = find_places(enrollment, Matching { rolls, missed: matched.missed })
   outcomes =
     enrollment.tickets.map(ticket => outcome_of(enrollment, matched, ticket, places[ticket]))
   proof keeps_promises(Run { learners, enrollment, matched, places, outcomes })
   outcomes
+}
+
+// Returns what the next round needs to know of these outcomes.
+pub fn results_of(outcomes: [Outcome]) -> List<EarlierResult> {
+  outcomes.map(outcome => EarlierResult {
+    learner: outcome.learner,
+    lottery_number: outcome.lottery_number,
+    class: outcome.placement?.class,
+  })
 }
 
 // The outcome says that the learner missed this many of their choices, and got the next if any.
@@ -97,7 +117,13 @@ fn outcome_of(enrollment: Enrollment, matched: Matching, ticket: Size, place: Pl
     Miss(enrollment.classes[at], matched.rolls[at], entrant.groups, ticket)
   })
 
-  Outcome { learner: entrant.name, lottery_number: ticket + 1, placement, misses }
+  Outcome {
+    learner: entrant.name,
+    lottery_number: ticket + 1,
+    placement,
+    misses,
+    earlier: entrant.earlier,
+  }
 }
 
 // Returns the kind of place that each ticket holds.

@@ -2,9 +2,11 @@ import random
 import ./enrollment { Problem }
 import ./model
 import ./reasons { OwnReserve, Rivals }
-import ./samples { Term, mixed_terms, random_term, some_of, spring_term }
+import ./samples { Term, later_terms, mixed_terms, random_term, repeated, some_of, spring_term }
 
-fn outcomes_of(term: Term) -> List<Outcome> { assign(term.classes, term.learners, term.seed) }
+fn outcomes_of(term: Term) -> List<Outcome> {
+  assign(term.classes, term.learners, term.seed, term.earlier)
+}
 
 test "each learner is told their class and kind of place, in the order given" {
   outcomes = outcomes_of(spring_term())
@@ -143,7 +145,7 @@ test "each better choice has a reason, which agrees with the other learners' out
 
 test "the order of the lists doesn't matter" {
   var rng = random.new(0)
-  for term in mixed_terms(500) {
+  for term in mixed_terms(500) + later_terms(mixed_terms(150)) {
     outcomes = outcomes_of(term)
     backward = Term { ..term, classes: term.classes.reversed(), learners: term.learners.reversed() }
     expect outcomes_of(backward).reversed() == outcomes
@@ -151,6 +153,7 @@ test "the order of the lists doesn't matter" {
     var shuffled = copy term
     rng.shuffle(edit shuffled.classes)
     rng.shuffle(edit shuffled.learners)
+    rng.shuffle(edit shuffled.earlier)
     for edit learner in shuffled.learners { rng.shuffle(edit learner.groups) }
     expect outcomes_of(shuffled).sorted_by(outcome => outcome.lottery_number)
       == outcomes.sorted_by(outcome => outcome.lottery_number)
@@ -167,19 +170,31 @@ fn seated(placement: Placement) -> model.Seated {
   model.Seated { class: placement.class, kind }
 }
 
+fn earlier_class(term: Term, learner: Learner) -> Text? {
+  (try term.earlier.first_where(past => past.learner == learner.name)).class
+}
+
+fn expect_as_modeled(term: Term) {
+  outcomes = outcomes_of(term)
+  drawn = List.filled_by(outcomes.size, row => row).sorted_by(row => outcomes[row].lottery_number)
+  learners = drawn.map(row => term.learners[row])
+  expect drawn.map(row => outcomes[row].placement.map(seated))
+    == model.assign(term.classes, learners, learners.map(learner => earlier_class(term, learner)))
+}
+
 test "the outcomes match a plain model's" {
-  for seed in 0..2000 {
-    term = random_term(seed)
-    outcomes = outcomes_of(term)
-    drawn = List.filled_by(outcomes.size, row => row).sorted_by(row => outcomes[row].lottery_number)
-    expect drawn.map(row => outcomes[row].placement.map(seated))
-      == model.assign(term.classes, drawn.map(row => term.learners[row]))
+  for seed in 0..2000 { expect_as_modeled(random_term(seed)) }
+}
+
+test "a later round's outcomes match the model's" {
+  for term in later_terms(List.filled_by(1500, seed => random_term(seed))) {
+    expect_as_modeled(term)
   }
 }
 
 test "the order of a class's reserves changes nobody's class or kind of place" {
   var rng = random.new(0)
-  for term in mixed_terms(1000) {
+  for term in mixed_terms(1000) + later_terms(mixed_terms(200)) {
     var shuffled = copy term
     for edit class in shuffled.classes { rng.shuffle(edit class.reserves) }
     expect outcomes_of(shuffled).map(outcome => outcome.placement.map(seated))
@@ -235,16 +250,40 @@ fn disappointment(outcome: Outcome, true_choices: [Text]) -> Int {
 }
 
 test "nobody gains by giving a false ranking, or by hiding a group" {
-  for seed in 0..300 {
-    term = random_term(seed)
+  firsts = List.filled_by(300, seed => random_term(seed))
+  for seed, term in firsts + later_terms(firsts[..75]) {
     honest = outcomes_of(term)
     var rng = random.new(seed)
     for row, learner in term.learners {
       var altered = copy term
       altered.learners[row].choices = some_of(term.classes.map(class => class.name), edit rng)
       altered.learners[row].groups = some_of(learner.groups, edit rng)
-      expect disappointment(outcomes_of(altered)[row], learner.choices)
+      outcomes = outcomes_of(altered) catch :too_many_keepers(class) {
+        // The false ranking brought back a class that they'd dropped, and that has since shrunk.
+        expect earlier_class(term, learner) == class and not learner.choices.has(class)
+        continue
+      }
+
+      expect disappointment(outcomes[row], learner.choices)
         >= disappointment(honest[row], learner.choices)
     }
+  }
+}
+
+test "nobody who still lists their earlier class ends with a worse one, or none" {
+  for term in later_terms(mixed_terms(500)) {
+    outcomes = outcomes_of(term)
+    for row, learner in term.learners {
+      if earlier_class(term, learner) is some(had) and learner.choices.find(had) is some(rank) {
+        expect disappointment(outcomes[row], learner.choices) <= rank
+      }
+    }
+  }
+}
+
+test "a later round with unchanged lists changes nobody's class or number" {
+  for term in mixed_terms(1000) + later_terms(mixed_terms(500)) {
+    again = repeated(term)
+    expect results_of(outcomes_of(again)) == again.earlier
   }
 }

@@ -1,6 +1,8 @@
 // Matches learners to classes by deferred acceptance. Each learner applies to their choices in
 // turn, and one who loses a place to a stronger applicant carries on down their own list. Nothing
-// is final until nobody has anywhere left to apply.
+// is final until nobody has anywhere left to apply. In a later round everyone starts again from
+// their first choice, and one who gets as far as their earlier class is a keeper, whom it never
+// refuses.
 import ./enrollment { Class, Enrollment }
 import ./fairness
 import ./roll { Applicant, Roll, Standing, held_by, tier_of }
@@ -71,7 +73,8 @@ fn Matching.apply(
 
   entrant = enrollment.entrants[ticket]
   class = try entrant.choices.get(@missed[ticket])
-  applicant = Applicant(enrollment.classes[class], entrant.groups, ticket)
+  is_keeper = entrant.had(enrollment.classes[class])
+  applicant = Applicant(enrollment.classes[class], entrant.groups, ticket, is_keeper)
   loser = try @rolls[class].consider(applicant)
   @missed[loser.standing.ticket] += 1
   loser.standing.ticket

@@ -5,8 +5,9 @@ import ./enrollment { Class, Learner, Reserve }
 pub type Kind = open | released | reserved
 pub data Seated { class: Text, kind: Kind }
 
-// The learners are in lottery order. Returns where each one ends up.
-pub fn assign(classes: [Class], learners: [Learner]) -> List<Seated?> {
+// The learners are in lottery order, and `had` has each one's earlier class. Returns where each one
+// ends up.
+pub fn assign(classes: [Class], learners: [Learner], had: [Text?]) -> List<Seated?> {
   var lists = learners.map(learner => copy learner.choices)
   loop {
     var seated = List<Seated?>.filled(learners.size, none)
@@ -14,8 +15,10 @@ pub fn assign(classes: [Class], learners: [Learner]) -> List<Seated?> {
       everyone = List.filled_by(learners.size, at => at)
       applying = everyone.filter(at => lists[at].first() == class.name)
       queue = applying.sorted_by(at => (tier(learners[at], class), at))
-      for place, kind in share_out(class, queue.map(at => learners[at])) {
-        seated[queue[place]] = kind.map(found => Seated { class: class.name, kind: found })
+      is_in = let_in(class, queue.map(at => learners[at]), queue.map(at => had[at] == class.name))
+      holders = queue.filter(at => queue.find(at) is some(place) and is_in[place])
+      for place, kind in share_out(class, holders.map(at => learners[at])) {
+        seated[holders[place]] = kind.map(found => Seated { class: class.name, kind: found })
       }
     }
 
@@ -33,6 +36,29 @@ pub fn assign(classes: [Class], learners: [Learner]) -> List<Seated?> {
 
 fn tier(learner: Learner, class: Class) -> Int {
   learner.groups.filter_map(group => class.priority.find(group)).min() else class.priority.size
+}
+
+// Keepers stay. The other places go first to those who let one more reserved place be filled, and
+// then to the rest.
+fn let_in(class: Class, queue: [Learner], is_keeper: [Bool]) -> List<Bool> {
+  var is_in = copy is_keeper, members = List<Learner>()
+  for at, learner in queue {
+    if is_keeper[at] and can_all_sit(members + [learner], class.reserves) { members.push(learner) }
+  }
+
+  for at, learner in queue {
+    if is_in[at] or is_in.count(one => one) == class.capacity { continue }
+    if can_all_sit(members + [learner], class.reserves) {
+      members.push(learner)
+      is_in[at] = true
+    }
+  }
+
+  for at in 0..queue.size {
+    if is_in.count(one => one) < class.capacity { is_in[at] = true }
+  }
+
+  is_in
 }
 
 // Goes down the queue three times: for reserved places, then open ones, then released ones.

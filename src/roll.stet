@@ -189,6 +189,27 @@ pub fn Roll.consider(edit self, take applicant: Applicant) -> Applicant? {
   }
 }
 
+// Returns the same holders in the seats that they'd have if none of them were a keeper. They're
+// seated in lottery order, so the result doesn't depend on how they got in.
+pub fn Roll.reseated(self) -> Roll {
+  if @seats.all(seat => seat.holder.standing.must_compete) { return self }
+
+  var fresh = Roll {
+    capacity: @capacity,
+    quotas: @quotas,
+    cutoffs: List<Standing?>.filled(@quotas.size, none),
+  }
+
+  for seat in @seats.sorted_by(seat => seat.holder.standing.ticket) {
+    fresh.admit(Applicant {
+      ..seat.holder,
+      standing: Standing { ..seat.holder.standing, must_compete: true },
+    })
+  }
+
+  fresh
+}
+
 // Seats one more applicant, even if that overfills the class.
 fn Roll.admit(edit self, take applicant: Applicant) {
   var seeker: Size = @seats.size

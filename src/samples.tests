@@ -1,6 +1,7 @@
 // Terms for tests to share.
 import random
 import ./enrollment { Class, Learner, Reserve }
+import ./matcher
 import ./rounds { EarlierResult }
 
 pub data Term {
@@ -110,6 +111,65 @@ fn tangled_term(seed: Int) -> Term {
 pub fn mixed_terms(count: Size) -> List<Term> {
   List.filled_by(count, seed => random_term(seed))
     + List.filled_by(count / 10, seed => tangled_term(seed))
+}
+
+// Returns the round after this one, with the same lists and another seed.
+pub fn repeated(term: Term) -> Term {
+  outcomes = matcher.assign(term.classes, term.learners, term.seed, term.earlier)
+  Term { ..term, seed: "after {term.seed}", earlier: matcher.results_of(outcomes) }
+}
+
+// Returns the round after this one. Learners withdraw, change their choices or groups, and apply
+// late, while classes change their size, priorities and reserves.
+fn changed(term: Term, edit rng: random.Rng) -> Term {
+  var next = repeated(term)
+  class_names = term.classes.map(class => class.name)
+  groups = Set.of(term.learners.flat_map(learner => learner.groups)).keys()
+  for edit learner in next.learners {
+    match rng.below(10) {
+      0 => learner.choices = []
+      1 => learner.choices = some_of(class_names, edit rng)
+      2 => rng.shuffle(edit learner.choices)
+      3 => learner.groups = some_of(groups, edit rng).first_items(2)
+      else => {}
+    }
+  }
+
+  for _ in 0..rng.below(8) {
+    next.learners.push(Learner {
+      name: "learner {next.learners.size}",
+      groups: some_of(groups, edit rng).first_items(2),
+      choices: some_of(class_names, edit rng),
+    })
+  }
+
+  for edit class in next.classes {
+    if rng.below(2) == 0 { continue }
+    class.priority = some_of(groups, edit rng)
+    for edit reserve in class.reserves {
+      reserve.places = max(0, reserve.places + rng.below(3) - 1)
+    }
+
+    var keepers = 0
+    for row, past in next.earlier {
+      keepers += Int(past.class == class.name and next.learners[row].choices.has(class.name))
+    }
+
+    class.capacity = max(keepers, class.reserves.sum(reserve => reserve.places)) + rng.below(3)
+  }
+
+  next
+}
+
+// Returns a second and a third round for each of these first ones.
+pub fn later_terms(firsts: [Term]) -> List<Term> {
+  var rng = random.new(0), terms = List<Term>()
+  for first in firsts {
+    second = changed(first, edit rng)
+    terms += [second, changed(second, edit rng)]
+  }
+
+  terms
 }
 
 // Returns some of the names, in a random order.
