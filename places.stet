@@ -8,11 +8,10 @@ import ./src/promises
 import ./src/reasons
 import ./src/rounds
 
-pub type EarlierResult = rounds.EarlierResult
-
 pub type Class = enrollment.Class
 pub type Reserve = enrollment.Reserve
 pub type Learner = enrollment.Learner
+pub type EarlierResult = rounds.EarlierResult
 pub type Problem = enrollment.Problem
 pub type StrayGroups = enrollment.StrayGroups
 
@@ -39,6 +38,21 @@ pub fn assign(classes: [Class], learners: [Learner], seed: Str) -> List<Outcome>
 
   matcher.assign(classes, learners, seed)
 }
+
+// Runs a later round, in which nobody loses the place that they were given. `earlier` is what
+// everyone was told in the last round, and a learner who isn't in it is a late applicant. `seed`
+// decides only the late applicants' lottery numbers.
+pub fn assign_after(
+  earlier: [EarlierResult],
+  classes: [Class],
+  learners: [Learner],
+  seed: Str,
+) -> List<Outcome> fails Problem {
+  matcher.assign(classes, learners, seed, earlier)
+}
+
+// Returns what `assign_after` needs to know of a round's outcomes.
+pub fn results_of(outcomes: [Outcome]) -> List<EarlierResult> { matcher.results_of(outcomes) }
 
 // Puts an outcome into a few lines for the learner to read, each of which ends with a line break.
 pub fn explain(outcome: Outcome) -> Text { explanation.explain(outcome) }

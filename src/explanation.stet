@@ -7,6 +7,10 @@ import ./reasons { Miss, Rivals }
 pub fn explain(outcome: Outcome) -> Text {
   var lines: List<Text> = ["{outcome.learner}, lottery number {outcome.lottery_number}"]
   lines.push("  {summary(outcome)}")
+  if outcome.earlier is some(past) and past.class is some(had) and outcome.placement?.class != had {
+    lines.push("  Before this round you had a place in {had}.")
+  }
+
   for at, miss in outcome.misses {
     lines.push("  Choice {at + 1}, {miss.class}, {standing_in(miss)}")
     for line in where_places_went(miss) { lines.push("    {line}") }
@@ -34,7 +38,7 @@ fn kind_of(place: Place) -> Text {
 }
 
 fn standing_in(miss: Miss) -> Text {
-  others = miss.open_places + miss.released_places + miss.other_reserved_places
+  others = miss.kept_places + miss.open_places + miss.released_places + miss.other_reserved_places
   if others == 0 and miss.own_reserves.is_empty() { return "has no places." }
   match miss.priority_group {
     some(group) => "is full. Your priority group there is \"{group}\"."
@@ -43,7 +47,14 @@ fn standing_in(miss: Miss) -> Text {
 }
 
 fn where_places_went(miss: Miss) -> List<Text> {
-  var lines = miss.own_reserves.map(reserve => {
+  var lines = List<Text>()
+  if miss.kept_places == 1 {
+    lines.push("1 place was kept by a learner who already had it.")
+  } else if miss.kept_places > 1 {
+    lines.push("{miss.kept_places} places were kept by learners who already had them.")
+  }
+
+  lines += miss.own_reserves.map(reserve => {
     places = reserve.places.with_noun("place")
     "{places} reserved for \"{reserve.group}\" went to {describe(reserve.rivals, "member")}."
   })

@@ -1,7 +1,7 @@
 import ./enrollment { Class, Learner }
 import ./matcher
 import ./reasons { OwnReserve }
-import ./samples { mixed_terms, spring_term }
+import ./samples { later_terms, mixed_terms, spring_term, summer_term }
 
 fn spring_explanation(row: Int) -> Text {
   term = spring_term()
@@ -99,12 +99,35 @@ test "each number is told in its own place" {
   ]
 }
 
+test "a learner who no longer has their earlier class is reminded of it" {
+  var term = summer_term()
+  term.learners[1].choices = []
+  told = matcher.assign(term.classes, term.learners, term.seed, term.earlier).map(explain)
+  expect told[0].lines()[2..] == ["  Before this round you had a place in Yoga."]
+  expect told[1].lines()[1..]
+    == ["  You chose no classes.", "  Before this round you had a place in Art."]
+  expect told.map(text => text.contains("Before")) == [true, true, true, false, false]
+}
+
+test "kept places come first, and the other lines leave them out" {
+  var term = summer_term()
+  term.learners[1].choices = []
+  term.learners.push(Learner { name: "Eve", choices: ["Art"] })
+  outcomes = matcher.assign(term.classes, term.learners, term.seed, term.earlier)
+  expect explain(outcomes[5]).lines()[2..] == [
+    "  Choice 1, Art, is full. You have no priority group there.",
+    "    1 place was kept by a learner who already had it.",
+    "    1 released place went to 1 learner with equal priority and a lower lottery number.",
+    "    1 reserved place went to members of groups that you aren't in.",
+  ]
+}
+
 fn sum_of_numbers(text: Str) -> Int { text.words().filter_map(word => word.to_int()).sum() }
 
 // A group's name is in quotes, so a number in it isn't a word of its own.
 test "the words account for every place in each missed class" {
-  for term in mixed_terms(300) {
-    for outcome in matcher.assign(term.classes, term.learners, term.seed) {
+  for term in mixed_terms(300) + later_terms(mixed_terms(100)) {
+    for outcome in matcher.assign(term.classes, term.learners, term.seed, term.earlier) {
       parts = explain(outcome).split_text("\n  Choice ").list()[1..]
       expect parts.size == outcome.misses.size
       for at, miss in outcome.misses {
@@ -118,7 +141,8 @@ test "the words account for every place in each missed class" {
         for line in lines[1..] {
           (places, holders) = line.cut_text(" went to ")
           total += sum_of_numbers(places)
-          if holders != "members of groups that you aren't in." {
+          expect sum_of_numbers(places) > 0
+          if not line.contains(" kept by ") and holders != "members of groups that you aren't in." {
             expect sum_of_numbers(holders else "") == sum_of_numbers(places)
           }
         }

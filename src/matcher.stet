@@ -4,7 +4,7 @@ import ./fairness
 import ./matching { Matching }
 import ./promises { Candidate }
 import ./proofs/counting
-import ./reasons { Miss, Rivals }
+import ./reasons { Miss, Rivals, Shares }
 import ./roll { Roll, Seat, Standing, held_in }
 import ./rounds { EarlierResult }
 
@@ -75,8 +75,13 @@ pub fn assign(
   // Being a keeper gets a learner into a class, but has no say in their kind of place.
   rolls = matched.rolls.map(roll => roll.reseated())
   places = find_places(enrollment, Matching { rolls, missed: matched.missed })
-  outcomes =
-    enrollment.tickets.map(ticket => outcome_of(enrollment, matched, ticket, places[ticket]))
+  shares = List.filled_by(
+    rolls.size,
+    at => shares_of(enrollment, enrollment.classes[at], rolls[at], places),
+  )
+  outcomes = enrollment.tickets.map(
+    ticket => outcome_of(enrollment, matched, shares, ticket, places[ticket])
+  )
   proof keeps_promises(Run { learners, enrollment, matched, places, outcomes })
   outcomes
 }
@@ -95,7 +100,13 @@ internal spec fn Outcome.reports(self, learner: Learner, missed: Int) -> Bool {
   promises.follows_choices(learner, self) and @misses.size == missed
 }
 
-fn outcome_of(enrollment: Enrollment, matched: Matching, ticket: Size, place: Place?) -> Outcome {
+fn outcome_of(
+  enrollment: Enrollment,
+  matched: Matching,
+  shares: [Shares],
+  ticket: Size,
+  place: Place?,
+) -> Outcome {
   proved require ticket < enrollment.entrants.size and matched.is_sound(enrollment)
   claim result.lottery_number == ticket + 1 and result.counts_seats(enrollment, matched, ticket)
   claim if result.placement is some(got) { place == got.place }
@@ -114,7 +125,7 @@ fn outcome_of(enrollment: Enrollment, matched: Matching, ticket: Size, place: Pl
   })
 
   misses = entrant.choices[..missed].map(at => {
-    Miss(enrollment.classes[at], matched.rolls[at], entrant.groups, ticket)
+    Miss(enrollment.classes[at], shares[at], entrant.groups, ticket)
   })
 
   Outcome {
@@ -123,6 +134,17 @@ fn outcome_of(enrollment: Enrollment, matched: Matching, ticket: Size, place: Pl
     placement,
     misses,
     earlier: entrant.earlier,
+  }
+}
+
+// `places` has the kind of place that each ticket holds.
+fn shares_of(enrollment: Enrollment, class: Class, roll: Roll, places: [Place?]) -> Shares {
+  seats = roll.seats.filter(seat => not enrollment.entrants[seat.holder.standing.ticket].had(class))
+  Shares {
+    kept_places: roll.seats.size - seats.size,
+    open_places: seats.count(seat => places[seat.holder.standing.ticket] is some(:open)),
+    released_places: seats.count(seat => places[seat.holder.standing.ticket] is some(:released)),
+    seats,
   }
 }
 

@@ -26,7 +26,11 @@ test "a mistake in the input gives no result" {
 }
 
 // The checks below work from names and outcomes alone, in the spec's words.
-data Holder { learner: Learner, lottery_number: Int, place: Place }
+data Holder { learner: Learner, lottery_number: Int, place: Place, is_keeper: Bool }
+
+fn earlier_class(term: Term, learner: Learner) -> Text? {
+  (try term.earlier.first_where(past => past.learner == learner.name)).class
+}
 
 fn holders_of(class: Class, term: Term, outcomes: [Outcome]) -> List<Holder> {
   var holders = List<Holder>()
@@ -37,6 +41,7 @@ fn holders_of(class: Class, term: Term, outcomes: [Outcome]) -> List<Holder> {
         learner,
         lottery_number: outcome.lottery_number,
         place: placement.place,
+        is_keeper: earlier_class(term, learner) == class.name,
       })
     }
   }
@@ -74,10 +79,20 @@ fn expect_nothing_overfilled(class: Class, holders: [Holder]) {
 
 fn expect_fairly_refused(learner: Learner, lottery_number: Int, class: Class, holders: [Holder]) {
   expect holders.size == class.capacity
-  for holder in holders {
+  others = holders.filter(holder => not holder.is_keeper)
+  for holder in others {
     if holder.place is :reserved(group) and not learner.groups.has(group) { continue }
     expect (tier_of(holder.learner, class), holder.lottery_number)
       < (tier_of(learner, class), lottery_number)
+  }
+
+  // Keepers may leave too few places for the members, who then compete for those by priority.
+  if others.size < holders.size and others.all(holder => {
+    holder.place is :reserved(_)
+      and (tier_of(holder.learner, class), holder.lottery_number)
+        < (tier_of(learner, class), lottery_number)
+  }) {
+    return
   }
 
   for reserve in class.reserves {
@@ -87,7 +102,7 @@ fn expect_fairly_refused(learner: Learner, lottery_number: Int, class: Class, ho
 }
 
 test "the outcomes are stable, and nothing is overfilled" {
-  for term in mixed_terms(2000) {
+  for term in mixed_terms(2000) + later_terms(mixed_terms(500)) {
     outcomes = outcomes_of(term)
     for class in term.classes {
       holders = holders_of(class, term, outcomes)
@@ -111,12 +126,18 @@ fn rivals_among(holders: [Holder], learner: Learner, class: Class) -> Rivals {
   }
 }
 
-fn expected_miss(learner: Learner, class: Class, holders: [Holder]) -> Miss {
-  own = class.reserves.filter(reserve => reserve.places > 0 and learner.groups.has(reserve.group))
+fn expected_miss(learner: Learner, class: Class, everyone: [Holder]) -> Miss {
+  holders = everyone.filter(holder => not holder.is_keeper)
+  own = class.reserves.filter(reserve => {
+    learner.groups.has(reserve.group)
+      and holders.any(holder => holder.place == :reserved(reserve.group))
+  })
+
   general = holders.filter(holder => holder.place is :open | :released)
   Miss {
     class: class.name,
     priority_group: class.priority.first_where(group => learner.groups.has(group)),
+    kept_places: everyone.count(holder => holder.is_keeper),
     own_reserves: own.map(reserve => {
       members = holders.filter(holder => holder.place == :reserved(reserve.group))
       rivals = rivals_among(members, learner, class)
@@ -132,7 +153,7 @@ fn expected_miss(learner: Learner, class: Class, holders: [Holder]) -> Miss {
 }
 
 test "each better choice has a reason, which agrees with the other learners' outcomes" {
-  for term in mixed_terms(1000) {
+  for term in mixed_terms(1000) + later_terms(mixed_terms(300)) {
     outcomes = outcomes_of(term)
     for row, learner in term.learners {
       expect outcomes[row].misses == preferred_choices(learner, outcomes[row]).map(name => {
@@ -168,10 +189,6 @@ fn seated(placement: Placement) -> model.Seated {
   }
 
   model.Seated { class: placement.class, kind }
-}
-
-fn earlier_class(term: Term, learner: Learner) -> Text? {
-  (try term.earlier.first_where(past => past.learner == learner.name)).class
 }
 
 fn expect_as_modeled(term: Term) {

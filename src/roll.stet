@@ -435,7 +435,7 @@ fn is_cut_off(standing: Standing, cutoff: Standing?) -> Bool {
 }
 
 // Returns how many of a reserve's places its members hold.
-pub fn Roll.taken(self, reserve: Size) -> Size {
+fn Roll.taken(self, reserve: Size) -> Size {
   claim result == held_in(@seats, reserve)
 
   @seats.count(seat => seat.reserve == reserve)
