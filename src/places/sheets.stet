@@ -1,6 +1,6 @@
-// Reads classes and learners from CSV, and writes outcomes as CSV.
+// Reads classes, learners and earlier results from CSV, and writes outcomes as CSV.
 import csv
-import places { Class, Learner, Outcome, Reserve }
+import places { Class, EarlierResult, Learner, Outcome, Reserve }
 import printf
 import unicode
 
@@ -40,6 +40,48 @@ pub fn read_learners(text: Str) -> List<Learner> {
     [name, groups, choices] = cells else panic("a row has a cell for each column")
     Learner { name, groups: read_list(groups), choices: read_list(choices) }
   })
+}
+
+// Reads what `write_outcomes` wrote in the last round, with the names as these lists have them.
+pub fn read_results(text: Str, classes: [Class], learners: [Learner]) -> List<EarlierResult> {
+  class_names = PrintedNames("classes", classes.map(class => class.name))
+  learner_names = PrintedNames("learners", learners.map(learner => learner.name))
+  var results = List<EarlierResult>()
+  for (line, cells) in read_rows(text, ["learner", "lottery", "class"]) {
+    [name, number, had] = cells else panic("a row has a cell for each column")
+    learner = learner_names.original(name, line)
+    lottery_number = read_count(number) else fail BadCell {
+      line,
+      message: "the lottery number of \"{learner}\" must be a whole number, 1 or more",
+    }
+
+    class: Text? = if had.is_empty() { none } else { class_names.original(had, line) }
+    results.push(EarlierResult { learner, lottery_number, class })
+  }
+
+  results
+}
+
+// A list's names, under what each becomes once its control characters are replaced.
+type PrintedNames { noun: Text, originals: Map<Text, Set<Text>> }
+
+fn PrintedNames.new(noun: Str, names: [Text]) -> PrintedNames {
+  var originals = Map<Text, Set<Text>>()
+  for name in names {
+    _ = originals.get_or_insert(printf.replace_control_chars(name), Set()).add(name)
+  }
+
+  PrintedNames { noun, originals }
+}
+
+// Returns the name that was printed as this cell. One that isn't in the list is left for the
+// library to refuse.
+fn PrintedNames.original(self, cell: Str, line: Int) -> Text {
+  printed = csv.unescape_formula(cell)
+  names = @originals.get(printed) else return printed
+  [name] = names.keys()
+    else fail BadCell { line, message: "\"{printed}\" could be either of two {@noun}" }
+  name
 }
 
 // Returns the number of each row's line, and its trimmed cells in these columns. This doesn't use
@@ -93,10 +135,12 @@ fn read_reserve(item: Str) -> Reserve? {
   Reserve { group, places: try read_count(try after) }
 }
 
-pub fn write_outcomes(outcomes: [Outcome]) -> Text {
+pub fn write_outcomes(outcomes: [Outcome], is_later_round: Bool = false) -> Text {
   // The registrar will open this in a spreadsheet, which mustn't run a name as a formula.
   var writer = csv.Writer.for_people(',', line_ending: :lf)
-  writer.write_row(["learner", "lottery", "class", "choice", "place", "reserved for"])
+  var headings: List<Text> = ["learner", "lottery", "class", "choice", "place", "reserved for"]
+  if is_later_round { headings += ["was", "change"] }
+  writer.write_row(headings)
   for outcome in outcomes {
     var cells: List<Text> = [outcome.learner, "{outcome.lottery_number}"]
     if outcome.placement is some(placement) {
@@ -110,9 +154,23 @@ pub fn write_outcomes(outcomes: [Outcome]) -> Text {
       cells.grow_by(4, "")
     }
 
+    if is_later_round {
+      cells += [outcome.earlier?.class else "", change_in(outcome)]
+    }
+
     // Learners type their own names, so one could otherwise rewrite other rows on a terminal.
     writer.write_row(cells.map(cell => printf.replace_control_chars(cell)))
   }
 
   writer.take_text()
+}
+
+fn change_in(outcome: Outcome) -> Text {
+  past = outcome.earlier else return "new"
+  match (past.class, outcome.placement?.class) {
+    (none, none) => ""
+    (none, some(_)) => "placed"
+    (some(_), none) => "left"
+    (some(was), some(now)) => if was == now { "" } else { "moved" }
+  }
 }

@@ -1,10 +1,15 @@
 import random
-import ../samples { mixed_terms, spring_term }
+import ../samples { mixed_terms, spring_term, summer_term }
 
 const class_header = "class,capacity,priority,reserved\n"
 
 fn class_error(text: Str) -> Text {
   _ = read_classes(text) catch e { return "{e}" }
+  "none"
+}
+
+fn results_error(rows: Str, classes: [Class] = [], learners: [Learner] = []) -> Text {
+  _ = read_results("learner,lottery,class\n" + rows, classes, learners) catch e { return "{e}" }
   "none"
 }
 
@@ -64,6 +69,7 @@ test "a class that nobody could choose is refused" {
 test "any text is read or refused, with no panic" (text: Text) {
   _ = class_error(class_header + text)
   _ = read_learners("learner,groups,choices\n" + text) catch _ { [] }
+  _ = results_error(text)
 }
 
 test "outcomes are written a row for each learner" {
@@ -152,6 +158,14 @@ test "other columns and empty rows never change what's read" (seed: Int) {
 
   expect read_classes(cluttered(classes, edit rng)) == spring_term().classes
   expect read_learners(cluttered(learners, edit rng)) == spring_term().learners
+
+  term = summer_term()
+  var results: List<List<Text>> = [["Learner", " lottery", "CLASS"]]
+  for past in term.earlier {
+    results.push([past.learner, " {past.lottery_number}", past.class else ""])
+  }
+
+  expect read_results(cluttered(results, edit rng), term.classes, term.learners) == term.earlier
 }
 
 // Reading any of these could silently drop someone's choice.
@@ -162,4 +176,60 @@ test "a repeated column that's needed is refused, and so is a row of the wrong l
   expect read_learners(
     "learner,groups,choices\n{each("Ann,,Art,Yoga", "Ann,Art")}\n"
   ) fails csv.ParseError { line: 2, kind: :wrong_cell_count }
+}
+
+test "a later round's rows say what each learner had, and what changed" {
+  var term = summer_term()
+  term.learners[1].choices = []
+  term.learners.push(Learner { name: "Eve", choices: [] })
+  outcomes = places.assign_after(term.earlier, term.classes, term.learners, term.seed)
+  written = write_outcomes(outcomes, is_later_round: true)
+  expect written.lines().map(line => line.split(',').list()[6..].join(","))
+    == ["was,change", "Yoga,moved", "Art,left", "Art,moved", "Art,", ",placed", ",new"]
+  expect read_results(written, term.classes, term.learners) == places.results_of(outcomes)
+}
+
+// Gives each name to a class and to its one learner, and reads their results back.
+fn expect_found_again(names: [Text]) {
+  classes = names.map(name => Class { name, capacity: 1 })
+  learners = names.map(name => Learner { name, choices: [name] })
+  outcomes = places.assign(classes, learners, "spring")
+  written = write_outcomes(outcomes, is_later_round: each(false, true))
+  expect read_results(written, classes, learners) == places.results_of(outcomes)
+}
+
+test "a name that was altered for printing still finds its learner or class" (typed: Text) {
+  name = unicode.trim(typed)
+  if not name.is_empty() { expect_found_again([name]) }
+}
+
+test "names that differ only in the marks of a formula are told apart" {
+  var names = List<Text>(), shorter: List<Text> = [""]
+  for _ in 0..4 {
+    shorter = shorter.flat_map(start => "'=-+@,;\" 1a\t".char_list().map(c => "{start}{c}"))
+    names += shorter.filter(name => unicode.trim(name) == name)
+  }
+
+  expect_found_again(names)
+}
+
+test "a name is found if a spreadsheet has dropped its mark" {
+  expect read_results("learner,lottery,class\n-Jo,1,\n", [], [Learner { name: "-Jo", choices: [] }])
+    == [EarlierResult { learner: "-Jo", lottery_number: 1 }]
+}
+
+test "a printed name that could be either of two is refused" {
+  names: List<Text> = ["A\tb", each("A\nb", "A\u{fffd}b")]
+  classes = names.map(name => Class { name, capacity: 1 })
+  learners = names.map(name => Learner { name, choices: [] })
+  expect results_error("A\u{fffd}b,1,\n", classes, learners)
+    == "line 2: \"A\u{fffd}b\" could be either of two learners"
+  expect results_error("Ann,1,A\u{fffd}b\n", classes, learners)
+    == "line 2: \"A\u{fffd}b\" could be either of two classes"
+  expect results_error("Ann,1,\n", classes, learners) == "none"
+}
+
+test "a lottery number must be a whole number" {
+  expect results_error("Ann,{each("", "-1", "1.0", "one", "99999999999999999999")},\n")
+    == `line 2: the lottery number of "Ann" must be a whole number, 1 or more`
 }
