@@ -1,7 +1,7 @@
-// The `places` command, which runs the matcher on two CSV files.
+// The `places` command, which runs the matcher on CSV files.
 import cli
 import io
-import places { Outcome, StrayGroups, explain, stray_groups }
+import places { EarlierResult, Outcome, StrayGroups, explain, stray_groups }
 import system
 import unicode
 import ./sheets
@@ -15,6 +15,7 @@ data Inputs {
   classes: cli.File,   // CSV with the columns class, capacity, priority and reserved
   learners: cli.File,  // CSV with the columns learner, groups and choices
   seed: Seed,          // any text, which decides the lottery
+  after: cli.File?,    // what assign printed in the last round, to run a later one
 }
 
 data ExplainInputs {
@@ -28,7 +29,7 @@ type Seed = Text where not it.is_empty(), "can't be empty"
 Command is cli.Cli
 
 Inputs is cli.Cli {
-  classes as "CLASSES", learners as "LEARNERS", seed as "--seed TEXT"
+  classes as "CLASSES", learners as "LEARNERS", seed as "--seed TEXT", after as "--after RESULTS"
 }
 
 ExplainInputs is cli.Cli { learner as "--learner NAME" }
@@ -51,7 +52,16 @@ fn outcomes_for(inputs: Inputs) -> List<Outcome> {
     fail Failure.invalid("{inputs.learners}: {e}")
   }
 
-  outcomes = places.assign(classes, learners, inputs.seed) catch problem {
+  var earlier = List<EarlierResult>()
+  if inputs.after is some(file) {
+    result_sheet = read_text(file)
+    earlier = sheets.read_results(result_sheet, classes, learners) catch e {
+      fail Failure.invalid("{file}: {e}")
+    }
+  }
+
+  // A first round is one that comes after no results.
+  outcomes = places.assign_after(earlier, classes, learners, inputs.seed) catch problem {
     fail Failure.invalid("{problem}")
   }
 
@@ -76,7 +86,8 @@ fn explanations(outcomes: [Outcome], learner: Text?) -> Text {
 
 fn run(command: Command) {
   output = match command {
-    :assign(inputs) => sheets.write_outcomes(outcomes_for(inputs))
+    :assign(inputs) =>
+      sheets.write_outcomes(outcomes_for(inputs), is_later_round: inputs.after is not none)
     :explain(request) => explanations(outcomes_for(request.inputs), request.learner)
   }
 

@@ -1,4 +1,5 @@
 // These tests run the real main on a simulated machine.
+import csv
 import server/scenarios { CommandResult, run_command, write_file }
 
 const classes = "class,capacity,priority,reserved\nArt,1,local,\n"
@@ -124,5 +125,252 @@ test "a learner is found by their name as the file has it, spaces and all" with 
     write_file("l.csv", "learner,groups,choices\n{name},local,\n")
     expect run_command("explain c.csv l.csv --seed spring --learner '{name}'")
       == CommandResult { stdout: "Ann Lee, lottery number 1\n  You chose no classes.\n" }
+  })
+}
+
+// The later rounds below start from the lists in example/, and their results with the seed spring.
+const spring_classes =
+  "class,capacity,priority,reserved\nArt,3,returning,carers=1; out of work=1\nYoga,1,,\n"
+
+const spring_learners = """
+  learner,groups,choices
+  Ann,,Art; Yoga
+  Bob,,Art; Yoga
+  Cy,out of work,Yoga; Art
+  Dee,returning,Art
+  Zoë,out of work,Art
+
+  """
+const spring_results = """
+  learner,lottery,class,choice,place,reserved for
+  Ann,2,Yoga,2,open,
+  Bob,1,Art,1,released,
+  Cy,3,Art,2,reserved,out of work
+  Dee,5,Art,1,open,
+  Zoë,4,,,,
+
+  """
+const later_header = "learner,lottery,class,choice,place,reserved for,was,change"
+
+data Round {
+  classes: Text = spring_classes,
+  learners: Text = spring_learners,
+  results: Text = spring_results,
+  seed: Text = "summer",
+}
+
+fn Round.run(self, command: Str) -> CommandResult {
+  write_file("c.csv", @classes)
+  write_file("l.csv", @learners)
+  write_file("r.csv", @results)
+  run_command("{command} c.csv l.csv --seed {@seed} --after r.csv")
+}
+
+fn Round.printed(self, command: Str) -> Text {
+  ran = @run(command)
+  expect ran.exit_code == 0
+  ran.stdout
+}
+
+fn Round.expect_rows(self, rows: [Str]) {
+  expect @printed("assign") == "{later_header}\n{rows.join("\n")}\n"
+}
+
+fn Round.expect_told(self, learner: Str, lines: [Str]) {
+  expect @printed("explain --learner {learner}") == "{lines.join("\n")}\n"
+}
+
+test "one withdrawal moves three others" with scenarios {
+  round = Round { learners: spring_learners.replace("Bob,,Art; Yoga", "Bob,,") }
+  with_tool(() => {
+    round.expect_rows([
+      "Ann,2,Art,1,released,,Yoga,moved",
+      "Bob,1,,,,,Art,left",
+      "Cy,3,Yoga,1,open,,Art,moved",
+      "Dee,5,Art,1,open,,Art,",
+      "Zoë,4,Art,1,reserved,out of work,,placed",
+    ])
+    round.expect_told("Bob", [
+      "Bob, lottery number 1",
+      "  You chose no classes.",
+      "  Before this round you had a place in Art.",
+    ])
+    expect round.run("assign").stderr == "places: warning: no learner is in the group \"carers\"\n"
+  })
+}
+
+test "a late member takes nobody's place" with scenarios {
+  round = Round { learners: spring_learners + "Eve,carers; returning,Art\n" }
+  with_tool(() => {
+    round.expect_rows([
+      "Ann,2,Yoga,2,open,,Yoga,",
+      "Bob,1,Art,1,released,,Art,",
+      "Cy,3,Art,2,reserved,out of work,Art,",
+      "Dee,5,Art,1,open,,Art,",
+      "Zoë,4,,,,,,",
+      "Eve,6,,,,,,new",
+    ])
+    round.expect_told("Eve", [
+      "Eve, lottery number 6",
+      "  You didn't get a place.",
+      `  Choice 1, Art, is full. Your priority group there is "returning".`,
+      "    3 places were kept by learners who already had them.",
+    ])
+  })
+}
+
+test "a freed place goes first to an unfilled reserve, and a third round follows" with scenarios {
+  second = Round {
+    learners: spring_learners.replace("Dee,returning,Art", "Dee,returning,") + "Eve,carers,Art\n",
+  }
+
+  with_tool(() => {
+    second.expect_rows([
+      "Ann,2,Yoga,2,open,,Yoga,",
+      "Bob,1,Art,1,open,,Art,",
+      "Cy,3,Art,2,reserved,out of work,Art,",
+      "Dee,5,,,,,Art,left",
+      "Zoë,4,,,,,,",
+      "Eve,6,Art,1,reserved,carers,,new",
+    ])
+    second.expect_told("Zoë", [
+      "Zoë, lottery number 4",
+      "  You didn't get a place.",
+      "  Choice 1, Art, is full. You have no priority group there.",
+      "    2 places were kept by learners who already had them.",
+      "    1 reserved place went to members of groups that you aren't in.",
+    ])
+
+    third = Round {
+      classes: spring_classes.replace("Art,3", "Art,4"),
+      learners: second.learners + "Gus,returning,Art\nFay,returning,Art\n",
+      results: second.printed("assign"),
+      seed: "autumn",
+    }
+
+    third.expect_rows([
+      "Ann,2,Yoga,2,open,,Yoga,",
+      "Bob,1,Art,1,open,,Art,",
+      "Cy,3,Art,2,reserved,out of work,Art,",
+      "Dee,5,,,,,,",
+      "Zoë,4,,,,,,",
+      "Eve,6,Art,1,reserved,carers,Art,",
+      "Gus,8,,,,,,new",
+      "Fay,7,Art,1,open,,,new",
+    ])
+    third.expect_told("Gus", [
+      "Gus, lottery number 8",
+      "  You didn't get a place.",
+      `  Choice 1, Art, is full. Your priority group there is "returning".`,
+      "    3 places were kept by learners who already had them.",
+      "    1 open place went to 1 learner with equal priority and a lower lottery number.",
+    ])
+  })
+}
+
+test "two learners change places" with scenarios {
+  round = Round { learners: spring_learners.replace("Bob,,Art; Yoga", "Bob,,Yoga; Art") }
+  with_tool(() => round.expect_rows([
+    "Ann,2,Art,1,released,,Yoga,moved",
+    "Bob,1,Yoga,1,open,,Art,moved",
+    "Cy,3,Art,2,reserved,out of work,Art,",
+    "Dee,5,Art,1,open,,Art,",
+    "Zoë,4,,,,,,",
+  ]))
+}
+
+test "ranking a class lower keeps it, and dropping it doesn't" with scenarios {
+  lower = Round {
+    learners: spring_learners.replace("Dee,returning,Art", "Dee,returning,Yoga; Art"),
+  }
+
+  dropped = Round { learners: spring_learners.replace("Dee,returning,Art", "Dee,returning,Yoga") }
+  with_tool(() => {
+    lower.expect_rows([
+      "Ann,2,Yoga,2,open,,Yoga,",
+      "Bob,1,Art,1,released,,Art,",
+      "Cy,3,Art,2,reserved,out of work,Art,",
+      "Dee,5,Art,2,open,,Art,",
+      "Zoë,4,,,,,,",
+    ])
+    dropped.expect_rows([
+      "Ann,2,Art,1,released,,Yoga,moved",
+      "Bob,1,Art,1,open,,Art,",
+      "Cy,3,Yoga,1,open,,Art,moved",
+      "Dee,5,,,,,Art,left",
+      "Zoë,4,Art,1,reserved,out of work,,placed",
+    ])
+    dropped.expect_told("Dee", [
+      "Dee, lottery number 5",
+      "  You didn't get a place.",
+      "  Before this round you had a place in Art.",
+      "  Choice 1, Yoga, is full. You have no priority group there.",
+      "    1 open place went to 1 learner with equal priority and a lower lottery number.",
+    ])
+  })
+}
+
+test "a learner whose name was altered for printing keeps their place" with scenarios {
+  one_class = "class,capacity,priority,reserved\nArt,1,,\n"
+  jo = "learner,groups,choices\n-Jo,,Art\n"
+  with_tool(() => {
+    write_file("c.csv", one_class)
+    write_file("l.csv", jo)
+    results = run_command("assign c.csv l.csv --seed spring").stdout
+    expect csv.rows(results, ',')[1][0] == "'-Jo"
+    printed = Round { classes: one_class, learners: jo + "Kim,,Art\n", results }.printed("assign")
+    expect csv.rows(printed, ',')[1..].map(row => row.join(","))
+      == ["'-Jo,1,Art,1,open,,Art,", "Kim,2,,,,,,new"]
+  })
+}
+
+test "results that don't fit the lists exit with 1, and print no result" with scenarios {
+  command = each("assign", "explain")
+  with_tool(() => {
+    expect Round { learners: spring_learners.replace("Bob,,Art; Yoga\n", "") }.run(command)
+      == refusal(
+        1,
+        `"Bob" is in the earlier results, but isn't a learner. `
+          + "To withdraw them, list them with no choices",
+      )
+    expect Round {
+      classes: spring_classes.replace("Yoga", "Pilates"),
+      learners: spring_learners.replace("Yoga", "Pilates"),
+    }.run(command) == refusal(1, `"Yoga" is in the earlier results, but isn't a class`)
+
+    expect Round { classes: spring_classes.replace("Art,3", "Art,2") }.run(command)
+      == refusal(1, `"Art" has fewer places than learners who may keep one`)
+    expect Round { results: spring_results.replace("Dee,5", "Dee,6") }.run(command)
+      == refusal(1, `the earlier lottery number of "Dee" isn't from 1 to 5`)
+    expect Round { results: spring_results + "Ann,6,,,,\n" }.run(command)
+      == refusal(1, `"Ann" is in the earlier results twice`)
+    expect Round { results: spring_learners }.run(command)
+      == refusal(1, `r.csv: line 1: there's no column named "lottery"`)
+  })
+}
+
+test "results with no rows make everyone new, and missing ones exit with 2" with scenarios {
+  with_tool(() => {
+    expect run_command("assign c.csv l.csv --seed spring --after x.csv")
+      == refusal(2, `"x.csv": no such file or folder`)
+    Round { classes, learners, results: later_header, seed: "spring" }.expect_rows([
+      "Ann,2,Art,1,open,,,new", "Bob,1,,,,,,new",
+    ])
+  })
+}
+
+test "an earlier name can't add a line or a control character to what's printed" with scenarios {
+  mark = each("\n", "\r", "\u{1b}", "\u{9b}", "\u{202e}")
+  round = Round {
+    classes: "class,capacity,priority,reserved\n\"A{mark}a\",1,,\n",
+    learners: "learner,groups,choices\nAnn,,\n",
+    results: "learner,lottery,class\nAnn,1,A\u{fffd}a\n",
+  }
+
+  with_tool(() => {
+    round.expect_rows(["Ann,1,,,,,A\u{fffd}a,left"])
+    expect round.printed("explain").ends_with(" you had a place in A\u{fffd}a.\n")
+    message = Round { ..round, results: "{round.results}\"B{mark}b\",2,\n" }.run("assign").stderr
+    expect message.starts_with(`places: "B`) and not message.trim_suffix("\n").contains(mark)
   })
 }
