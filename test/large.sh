@@ -21,11 +21,31 @@ awk 'BEGIN {
   }
 }' > learners.csv
 
-"$PROGRAM" assign classes.csv learners.csv --seed large > out
-test "$(wc -l < out)" -eq 100001
+"$PROGRAM" assign classes.csv learners.csv --seed large > first
+test "$(wc -l < first)" -eq 100001
 full=$(awk -F, 'NR > 1 && $3 != "" { size[$3]++ }
-  END { for (class in size) if (size[class] == 30) full++; print full }' out)
+  END { for (class in size) if (size[class] == 30) full++; print full }' first)
 test "$full" -eq 2000
 
 "$PROGRAM" explain classes.csv learners.csv --seed large > out
 test "$(grep -c "You didn't get a place" out)" -eq 40000
+
+# In a later round, every 20th learner withdraws, and 5,000 members apply late.
+awk -F, -v OFS=, 'NR > 1 && NR % 20 == 0 { $3 = "" } { print } END {
+  for (l = 0; l < 5000; l++) printf "late%d,g%d,c%d;c%d\n", l, l % 7, l % 2000, (l + 7) % 2000
+}' learners.csv > later.csv
+
+"$PROGRAM" assign classes.csv later.csv --seed later --after first > second
+test "$(wc -l < second)" -eq 105001
+test "$(awk -F, 'NR > 1 && $3 != ""' second | wc -l)" -eq 60000
+
+# Everyone keeps their number, and whoever stayed has the same choice as before or a better one.
+paste -d, first second | awk -F, 'NR > 1 && NR <= 100001 {
+  if ($2 != $8 || (NR % 20 != 0 && $4 != "" && ($10 == "" || $10 > $4))) exit 1
+}'
+
+"$PROGRAM" assign classes.csv later.csv --seed again --after second > third
+test "$(cut -d, -f1-3 second | cksum)" = "$(cut -d, -f1-3 third | cksum)"
+
+"$PROGRAM" explain classes.csv later.csv --seed later --after first > out
+test "$(grep -c "Before this round" out)" -eq "$(grep -c -e ',moved$' -e ',left$' second)"
