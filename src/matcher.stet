@@ -73,7 +73,10 @@ pub fn assign(
   matched = matching.run(enrollment)
 
   // Being a keeper gets a learner into a class, but has no say in their kind of place.
-  rolls = matched.rolls.map(roll => roll.reseated())
+  rolls = List.filled_by(
+    classes.size,
+    at => matching.reseated(enrollment, classes[at], matched.rolls[at]),
+  )
   places = find_places(enrollment, Matching { rolls, missed: matched.missed })
   shares = List.filled_by(
     rolls.size,

@@ -79,3 +79,17 @@ fn Matching.apply(
   @missed[loser.standing.ticket] += 1
   loser.standing.ticket
 }
+
+// Returns the same holders, in the seats that they'd have if none of them were a keeper. They're
+// seated in lottery order, so the result doesn't depend on how they got in.
+pub fn reseated(enrollment: Enrollment, class: Class, roll: Roll) -> Roll {
+  if not roll.seats.any(seat => seat.holder.standing.is_keeper()) { return roll }
+
+  queue = roll.seats.sorted_by(seat => seat.holder.standing.ticket)
+  applicants = queue.map(seat => {
+    ticket = seat.holder.standing.ticket
+    Applicant(class, enrollment.entrants[ticket].groups, ticket)
+  })
+
+  Roll.holding(class, applicants)
+}

@@ -7,15 +7,18 @@ part proofs/roll
 
 // Where a learner stands in one class's queue. The lower of two standings is the stronger.
 pub data Standing {
-  // This is false for a keeper, who had a place here before this round, and so comes first.
-  must_compete: Bool = true,
-
   // The position of their best priority group, or the number of groups if they've none.
-  tier: Size,
+  tier: Tier,
   ticket: Size,  // Their position in the lottery, which also says who they are.
 }
 
 Standing is Ordered
+
+// A keeper had a place in the class before this round, and stands above every priority group.
+pub const keeper_tier = -1
+pub type Tier = Int where keeper_tier <= it <= 1 << 56
+
+pub fn Standing.is_keeper(self) -> Bool { @tier == keeper_tier }
 
 pub data Applicant {
   standing: Standing,
@@ -36,7 +39,10 @@ pub fn Applicant.new(
     if groups.has(reserve.group) { reserves.push(at) }
   }
 
-  Applicant { standing: Standing { must_compete: not is_keeper, tier, ticket }, reserves }
+  Applicant {
+    standing: Standing { tier: if is_keeper { keeper_tier } else { tier }, ticket },
+    reserves,
+  }
 }
 
 // This is how a learner who is in these groups applies to the class.
@@ -152,6 +158,13 @@ pub fn Roll.new(class: Class) -> Roll {
   }
 }
 
+// Returns a roll that holds just these applicants, who must all fit.
+pub fn Roll.holding(class: Class, applicants: [Applicant]) -> Roll {
+  var roll = Roll(class)
+  for applicant in applicants { roll.admit(applicant) }
+  roll
+}
+
 // Considers one more applicant. If the class was already full, returns the one who has to go, who
 // may be the newcomer. The class must have a place for each keeper.
 pub fn Roll.consider(edit self, take applicant: Applicant) -> Applicant? {
@@ -182,32 +195,8 @@ pub fn Roll.consider(edit self, take applicant: Applicant) -> Applicant? {
 
   proof has_general_seat(self)
   weakest = @weakest_in(none) else panic("a class reserves no more places than it has")
-  if @standing(weakest).must_compete {
-    @seats.swap_remove(weakest).holder
-  } else {
-    @remove_weakest()
-  }
-}
-
-// Returns the same holders in the seats that they'd have if none of them were a keeper. They're
-// seated in lottery order, so the result doesn't depend on how they got in.
-pub fn Roll.reseated(self) -> Roll {
-  if @seats.all(seat => seat.holder.standing.must_compete) { return self }
-
-  var fresh = Roll {
-    capacity: @capacity,
-    quotas: @quotas,
-    cutoffs: List<Standing?>.filled(@quotas.size, none),
-  }
-
-  for seat in @seats.sorted_by(seat => seat.holder.standing.ticket) {
-    fresh.admit(Applicant {
-      ..seat.holder,
-      standing: Standing { ..seat.holder.standing, must_compete: true },
-    })
-  }
-
-  fresh
+  if @standing(weakest).is_keeper() { return @remove_weakest() }
+  @seats.swap_remove(weakest).holder
 }
 
 // Seats one more applicant, even if that overfills the class.
