@@ -1,6 +1,9 @@
 // A term's classes and learners, and the checks that they pass before any place is given out.
 import ./promises
+import ./proofs/counting
 import ./rounds { EarlierResult }
+
+part proofs/enrollment
 
 pub data Class {
   name: Text,
@@ -106,6 +109,16 @@ pub type Enrollment {
     every at in entrant.choices { at < @classes.size }
   }
 
+  // Each class has a place for everyone who may keep one.
+  claim every at, class in @classes {
+    @entrants.count(entrant => entrant.may_keep(class, at)) <= class.capacity
+  }
+
+// `at` is the class's position.
+pub spec fn Entrant.may_keep(self, class: Class, at: Int) -> Bool {
+  promises.was_in(class, @earlier) and any choice in @choices { choice == at }
+}
+
 pub spec fn Entrant.stands_for(self, learner: Learner, classes: [Class]) -> Bool {
   @name == learner.name
     and @groups == learner.groups
@@ -124,7 +137,8 @@ pub fn Enrollment.new(
   seed: Str,
   earlier: [EarlierResult] = [],
 ) -> Enrollment {
-  claim succeeds == promises.are_valid(classes, learners)
+  claim succeeds
+    == (promises.are_valid(classes, learners) and promises.can_follow(earlier, classes, learners))
 
   // Each learner is entered as they were given, and nobody else is.
   claim if succeeds { result.classes == classes }
@@ -140,11 +154,24 @@ pub fn Enrollment.new(
     }
   }
 
-  // The tickets are in the order of the learners' hashes.
+  // Everyone keeps their earlier result, and its number.
+  claim if succeeds {
+    every row, ticket in result.tickets {
+      found = result.entrants[ticket].earlier
+      found == promises.result_of(learners[row], earlier)
+        and if found is some(past) {
+          past.lottery_number == ticket + 1
+        } else {
+          ticket >= earlier.size
+        }
+    }
+  }
+
+  // The other tickets are in the order of the learners' hashes.
   claim if succeeds {
     every one, first in result.tickets {
       every other, second in result.tickets {
-        if first < second {
+        if earlier.size <= first < second {
           promises.lottery_hash(seed, learners[one].name)
             <= promises.lottery_hash(seed, learners[other].name)
         }
@@ -169,12 +196,15 @@ pub fn Enrollment.new(
   if first_repeat(names) is some(name) { fail Problem.repeated_learner(name) }
 
   results = rounds.find_results(earlier, classes, learners)
+  proof rounds.results_hold_first_numbers(earlier, classes, learners, results)
   order = rounds.lottery_order(names, results, earlier.size, seed)
   var entrants = List<Entrant>(), tickets = List.filled(learners.size, Size(0))
   for ticket, row in order {
     invariant entrants.size == ticket and tickets.size == learners.size
     invariant every done, entrant in entrants {
-      tickets[order[done]] == done and entrant.stands_for(learners[order[done]], classes)
+      tickets[order[done]] == done
+        and entrant.earlier == results[order[done]]
+        and entrant.stands_for(learners[order[done]], classes)
     }
 
     learner = learners[row]
@@ -189,7 +219,13 @@ pub fn Enrollment.new(
     tickets[row] = ticket
   }
 
-  rounds.check_room(classes, learners, results)
+  rounds.check_room(classes, learners, results, proof_only(earlier))
+  prove every at, class in classes {
+    entrants.count(entrant => entrant.may_keep(class, at)) <= class.capacity
+  } by {
+    same_keepers(classes, learners, earlier, order, entrants, class, at)
+  }
+
   Enrollment { classes, entrants, tickets }
 }
 

@@ -4,6 +4,7 @@ import sha256
 import ./enrollment { Class, Learner, Reserve }
 import ./matcher { Outcome, Place }
 import ./reasons { Miss, Rivals }
+import ./rounds { EarlierResult }
 
 part proofs/promises
 
@@ -28,6 +29,44 @@ pub spec fn is_valid_learner(learner: Learner, classes: [Class]) -> Bool {
     and every choice in learner.choices {
       any class in classes { class.name == choice }
     }
+}
+
+// The earlier results have none of the mistakes that NOTES.md says a later round refuses.
+pub spec fn can_follow(earlier: [EarlierResult], classes: [Class], learners: [Learner]) -> Bool {
+  are_results_of(earlier, classes, learners) and every class in classes {
+    learners.count(learner => may_keep(learner, class, result_of(learner, earlier)))
+      <= class.capacity
+  }
+}
+
+pub spec fn are_results_of(
+  earlier: [EarlierResult],
+  classes: [Class],
+  learners: [Learner],
+) -> Bool {
+  are_numbered(earlier) and earlier.all_distinct(past => past.learner) and every past in earlier {
+    (any learner in learners { learner.name == past.learner })
+      and if past.class is some(had) {
+        any class in classes { class.name == had }
+      }
+  }
+}
+
+pub spec fn are_numbered(earlier: [EarlierResult]) -> Bool {
+  earlier.all_distinct(past => past.lottery_number)
+    and every past in earlier { 1 <= past.lottery_number <= earlier.size }
+}
+
+pub spec fn result_of(learner: Learner, earlier: [EarlierResult]) -> EarlierResult? {
+  earlier.first_where(past => past.learner == learner.name)
+}
+
+pub spec fn may_keep(learner: Learner, class: Class, earlier: EarlierResult?) -> Bool {
+  was_in(class, earlier) and learner.choices.has(class.name)
+}
+
+pub spec fn was_in(class: Class, earlier: EarlierResult?) -> Bool {
+  earlier is some(past) and past.class is some(had) and had == class.name
 }
 
 // The learners are numbered from 1, with no repeats, in the order of their hashes.

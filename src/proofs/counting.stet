@@ -103,3 +103,13 @@ pub proof fn no_newcomers<T: Exact>(before: [T], after: [T], is_chosen: fn(T) ->
     prove before[at + 1..].count(is_chosen) <= after[at + 1..].count(is_chosen)
   }
 }
+
+// A list that has each number below `end` just once, and no others, is that long.
+pub proof fn lists_each_once(numbers: [Size], end: Size) {
+  require numbers.all_distinct(number => number), every number in numbers { number < end }
+  require every number in 0..end { numbers.has(number) }
+  claim numbers.size == end
+
+  pigeonhole_in_range(numbers, number => Int(number), 0, end)
+  pigeonhole(range_list(0, end), number => number, numbers.map(number => Int(number)))
+}
