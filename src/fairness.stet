@@ -3,6 +3,7 @@
 // the same and more of the outcomes that callers see.
 import ./enrollment { Class, Enrollment }
 import ./matching { Matching }
+import ./promises
 import ./roll { Seat }
 
 // Each learner has one seat in the first choice that they didn't miss, and no seat anywhere else.
@@ -31,18 +32,35 @@ pub spec fn is_fairly_refused(
   seats: [Seat],
   ticket: Int,
 ) -> Bool {
-  // No seat is empty.
-  seats.size == class.capacity
-    // None of the places that were reserved for them was released.
+  // It isn't their earlier class, and no seat is empty.
+  not was_in(enrollment, ticket, class)
+    and seats.size == class.capacity
+    // None of the places that were reserved for them was released, except to keepers.
     and (every at, reserve in class.reserves {
-      if is_in(enrollment, ticket, reserve.group) { members_seated(seats, at) == reserve.places }
+      if is_in(enrollment, ticket, reserve.group) {
+        members_seated(seats, at) == reserve.places
+          or leaves_only_reserves(enrollment, class, seats)
+      }
     })
-    // Nobody with a weaker claim has a place that they qualified for.
+    // Nobody with a weaker claim has a place that they qualified for, unless they kept it.
     and every seat in seats {
-      if qualifies(enrollment, class, ticket, seat) {
+      if qualifies(enrollment, class, ticket, seat)
+          and not was_in(enrollment, seat.holder.standing.ticket, class) {
         not has_stronger_claim(enrollment, class, ticket, seat.holder.standing.ticket)
       }
     }
+}
+
+// The class has keepers, and they hold all of its open and released places.
+pub spec fn leaves_only_reserves(enrollment: Enrollment, class: Class, seats: [Seat]) -> Bool {
+  (any seat in seats { was_in(enrollment, seat.holder.standing.ticket, class) })
+    and every seat in seats {
+      if seat.reserve is none { was_in(enrollment, seat.holder.standing.ticket, class) }
+    }
+}
+
+pub spec fn was_in(enrollment: Enrollment, ticket: Int, class: Class) -> Bool {
+  enrollment.entrants.get(ticket) is some(entrant) and promises.was_in(class, entrant.earlier)
 }
 
 // Every learner qualifies for an open or a released place, and only members for a reserved one.

@@ -5,9 +5,11 @@
 // refuses.
 import ./enrollment { Class, Enrollment }
 import ./fairness
-import ./roll { Applicant, Roll, Standing, held_by, tier_of }
+import ./promises { was_in }
+import ./proofs/counting
+import ./roll { Applicant, Roll, Seat, Standing, held_by, held_in, tier_of }
 
-part proofs/matching
+part proofs/matching, proofs/reseating
 
 pub data Matching {
   rolls: List<Roll>,  // One for each class.
@@ -75,6 +77,7 @@ fn Matching.apply(
   class = try entrant.choices.get(@missed[ticket])
   is_keeper = entrant.had(enrollment.classes[class])
   applicant = Applicant(enrollment.classes[class], entrant.groups, ticket, is_keeper)
+  proof has_room_to_keep(enrollment, self, started, ticket, enrollment.classes[class], class)
   loser = try @rolls[class].consider(applicant)
   @missed[loser.standing.ticket] += 1
   loser.standing.ticket
@@ -83,6 +86,9 @@ fn Matching.apply(
 // Returns the same holders, in the seats that they'd have if none of them were a keeper. They're
 // seated in lottery order, so the result doesn't depend on how they got in.
 pub fn reseated(enrollment: Enrollment, class: Class, roll: Roll) -> Roll {
+  proved require promises.is_valid_class(class) and is_roll_of(enrollment, class, roll)
+  claim is_reseating(enrollment, class, roll, result)
+
   if not roll.seats.any(seat => seat.holder.standing.is_keeper()) { return roll }
 
   queue = roll.seats.sorted_by(seat => seat.holder.standing.ticket)
@@ -91,5 +97,13 @@ pub fn reseated(enrollment: Enrollment, class: Class, roll: Roll) -> Roll {
     Applicant(class, enrollment.entrants[ticket].groups, ticket)
   })
 
-  Roll.holding(class, applicants)
+  fresh = Roll.holding(class, applicants)
+  prove are_alike(queue, fresh.seats)
+  prove every standing: Standing {
+    if roll.has_no_weaker_general(standing) { keeps_cut(roll, fresh, standing) }
+  } by {
+    reseating_keeps_cut(roll, queue, fresh, standing)
+  }
+
+  fresh
 }

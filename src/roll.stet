@@ -31,7 +31,7 @@ pub fn Applicant.new(
   ticket: Size,
   is_keeper: Bool = false,
 ) -> Applicant {
-  claim result.standing.ticket == ticket and result.is_from(class, groups)
+  claim result.standing.ticket == ticket and result.is_from(class, groups, is_keeper)
 
   tier = class.priority.find_where(group => groups.has(group)) else class.priority.size
   var reserves = List<Size>()
@@ -46,8 +46,8 @@ pub fn Applicant.new(
 }
 
 // This is how a learner who is in these groups applies to the class.
-pub spec fn Applicant.is_from(self, class: Class, groups: [Text]) -> Bool {
-  @standing.tier == tier_of(class, groups)
+pub spec fn Applicant.is_from(self, class: Class, groups: [Text], is_keeper: Bool) -> Bool {
+  @standing.tier == (if is_keeper { keeper_tier } else { tier_of(class, groups) })
     and (every own in @reserves {
       own < class.reserves.size and groups.has(class.reserves[own].group)
     })
@@ -105,9 +105,24 @@ pub spec fn held_by(seats: [Seat], ticket: Int) -> Int {
 
 // The class is full, and no general seat has a weaker holder than this.
 pub spec fn Roll.general_refuses(self, standing: Standing) -> Bool {
-  @seats.size == @capacity and every seat in @seats {
+  @seats.size == @capacity and @has_no_weaker_general(standing)
+}
+
+pub spec fn Roll.has_no_weaker_general(self, standing: Standing) -> Bool {
+  every seat in @seats {
     if seat.reserve is none { seat.holder.standing <= standing }
   }
+}
+
+// The class is full, with no weaker holder than this, and keepers have all of the general seats. So
+// there's no room even if a reserve has some.
+pub spec fn Roll.crowds_out(self, standing: Standing) -> Bool {
+  @seats.size == @capacity
+    and (any seat in @seats { seat.holder.standing.is_keeper() })
+    and every seat in @seats {
+      seat.holder.standing <= standing
+        and if seat.reserve is none { seat.holder.standing.is_keeper() }
+    }
 }
 
 pub spec fn Roll.reserve_refuses(self, reserve: Int, standing: Standing) -> Bool {
@@ -133,8 +148,11 @@ pub spec fn Roll.is_sealed(self) -> Bool {
 }
 
 // This holds between one applicant and the next.
-pub spec fn Roll.is_settled(self) -> Bool {
-  @seats.size <= @capacity and @is_sealed() and every seat in @seats {
+pub spec fn Roll.is_settled(self) -> Bool { @seats.size <= @capacity and @is_well_seated() }
+
+// Nobody in a general seat could have a reserved one.
+pub spec fn Roll.is_well_seated(self) -> Bool {
+  @is_sealed() and every seat in @seats {
     if seat.reserve is none { @reserves_refuse(seat.holder) }
   }
 }
@@ -160,8 +178,24 @@ pub fn Roll.new(class: Class) -> Roll {
 
 // Returns a roll that holds just these applicants, who must all fit.
 pub fn Roll.holding(class: Class, applicants: [Applicant]) -> Roll {
+  proved require class.reserves.sum(reserve => reserve.places) <= class.capacity
+  proved require applicants.size <= class.capacity
+    and applicants.all_distinct(applicant => applicant.standing.ticket)
+  proved require every applicant in applicants {
+    every reserve in applicant.reserves { reserve < class.reserves.size }
+  }
+
+  claim result.belongs_to(class) and result.seats.size == applicants.size
+  claim every at, seat in result.seats { seat.holder == applicants[at] }
+
   var roll = Roll(class)
-  for applicant in applicants { roll.admit(applicant) }
+  for done, applicant in applicants {
+    invariant roll.belongs_to(class) and roll.seats.size == done
+    invariant every at, seat in roll.seats { seat.holder == applicants[at] }
+
+    roll.admit(applicant)
+  }
+
   roll
 }
 
@@ -170,6 +204,10 @@ pub fn Roll.holding(class: Class, applicants: [Applicant]) -> Roll {
 pub fn Roll.consider(edit self, take applicant: Applicant) -> Applicant? {
   proved require @is_settled() and held_by(@seats, applicant.standing.ticket) == 0
   proved require every reserve in applicant.reserves { reserve < @quotas.size }
+  proved require if applicant.standing.is_keeper() {
+    @seats.count(seat => seat.holder.standing.is_keeper()) < @capacity
+  }
+
   claim never panics
   claim terminates
   claim @is_settled() and @capacity == old @capacity and @quotas == old @quotas
@@ -183,12 +221,25 @@ pub fn Roll.consider(edit self, take applicant: Applicant) -> Applicant? {
   }
 
   // The loser has no claim to any place, and nobody who had none before has one now.
-  claim if result is some(loser) { @general_refuses(loser.standing) and @reserves_refuse(loser) }
-  claim every standing: Standing {
-    if (old self).general_refuses(standing) { @general_refuses(standing) }
+  claim if result is some(loser) {
+    not loser.standing.is_keeper()
+      and @general_refuses(loser.standing)
+      and (@reserves_refuse(loser) or @crowds_out(loser.standing))
   }
 
-  claim keeps_refusals(old self, self)
+  claim every standing: Standing {
+    if not standing.is_keeper() and (old self).general_refuses(standing) {
+      @general_refuses(standing)
+    }
+  }
+
+  claim every standing: Standing {
+    if not standing.is_keeper() and (old self).crowds_out(standing) { @crowds_out(standing) }
+  }
+
+  claim every reserve, cutoff in old @cutoffs {
+    if cutoff is some(refused) { @reserve_refuses(reserve, refused) or @crowds_out(refused) }
+  }
 
   @admit(applicant)
   if @seats.size <= @capacity { return none }
@@ -201,12 +252,35 @@ pub fn Roll.consider(edit self, take applicant: Applicant) -> Applicant? {
 
 // Seats one more applicant, even if that overfills the class.
 fn Roll.admit(edit self, take applicant: Applicant) {
+  proved require @is_well_seated() and held_by(@seats, applicant.standing.ticket) == 0
+  proved require every reserve in applicant.reserves { reserve < @quotas.size }
+  claim never panics
+  claim terminates
+  claim @is_well_seated() and @capacity == old @capacity and @quotas == old @quotas
+  claim keeps_refusals(old self, self)
+  claim @seats.size == old @seats.size + 1 and @seats[@seats.size - 1].holder == old applicant
+  claim every at, seat in old @seats { @seats[at].holder == seat.holder }
+  claim every ticket: Size {
+    held_by(@seats, ticket)
+      == held_by(old @seats, ticket) + Int((old applicant).standing.ticket == ticket)
+  }
+
+  // At most one holder is new to the general seats, and they're no stronger than the newcomer.
+  claim every at in 0..@seats.size {
+    if is_newly_general(old @seats, @seats, at) {
+      (old applicant).standing <= @standing(at) and every other in 0..@seats.size {
+        if is_newly_general(old @seats, @seats, other) { other == at }
+      }
+    }
+  }
+
   var seeker: Size = @seats.size
   @seats.push(Seat { holder: applicant })
   spec joined = self
   loop {
     invariant has_same_holders(joined, self) and @cutoffs == joined.cutoffs
     invariant seeker < @seats.size and @seats[seeker].reserve is none
+    invariant @standing(@seats.size - 1) <= @standing(seeker)
 
     // Only the seeker is new to the general seats. So if they're weaker than someone who was
     // refused before, it's they who go.
@@ -232,6 +306,30 @@ fn Roll.admit(edit self, take applicant: Applicant) {
 
 // Keepers hold every general seat, so a member has to go, and their place stays released.
 fn Roll.remove_weakest(edit self) -> Applicant {
+  proved require @is_well_seated() and @seats.size == @capacity + 1
+  proved require (any seat in @seats { seat.reserve is none })
+    and any seat in @seats { not seat.holder.standing.is_keeper() }
+  proved require every seat in @seats {
+    if seat.reserve is none { seat.holder.standing.is_keeper() }
+  }
+
+  claim @is_settled() and @capacity == old @capacity and @quotas == old @quotas
+  claim not result.standing.is_keeper() and @crowds_out(result.standing)
+  claim any seat in old @seats { seat.holder == result }
+  claim every seat in @seats {
+    seat.holder.standing < result.standing and any before in old @seats { before == seat }
+  }
+
+  claim every ticket: Size {
+    held_by(@seats, ticket) + Int(result.standing.ticket == ticket) == held_by(old @seats, ticket)
+  }
+
+  claim every reserve, cutoff in old @cutoffs {
+    if cutoff is some(refused) {
+      @reserve_refuses(reserve, refused) or result.standing < refused
+    }
+  }
+
   weakest = @seats.find_max_by(seat => seat.holder.standing) else panic("the class is overfilled")
   loser = @seats.swap_remove(weakest).holder
 

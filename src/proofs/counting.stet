@@ -113,3 +113,45 @@ pub proof fn lists_each_once(numbers: [Size], end: Size) {
   pigeonhole_in_range(numbers, number => Int(number), 0, end)
   pigeonhole(range_list(0, end), number => number, numbers.map(number => Int(number)))
 }
+
+// Each of these positions has an item that passes the test.
+pub proof fn counts_each<T: Exact>(positions: [Size], items: [T], passes: fn(T) -> Bool) {
+  require positions.all_distinct(at => at)
+  require every at in positions { at < items.size and passes(items[at]) }
+  claim positions.size <= items.count(passes)
+
+  prove every end in 0..=items.size {
+    positions.count(at => at < end) <= items[..end].count(passes)
+  }
+}
+
+// If no position gains a chosen value, and there are no fewer of them, no position loses one.
+pub proof fn no_leavers<T: Exact>(before: [T], after: [T], is_chosen: fn(T) -> Bool) {
+  require after.size == before.size, before.count(is_chosen) <= after.count(is_chosen)
+  require every at, value in after {
+    if is_chosen(value) { is_chosen(before[at]) }
+  }
+
+  claim every at, value in before {
+    if is_chosen(value) { is_chosen(after[at]) }
+  } by {
+    prove after[..at].count(is_chosen) <= before[..at].count(is_chosen)
+    prove after[at + 1..].count(is_chosen) <= before[at + 1..].count(is_chosen)
+  }
+}
+
+// If no chosen value is commoner in `after`, and together they're no rarer, then none is rarer.
+pub proof fn none_is_rarer<T: Exact>(before: [T], after: [T], is_chosen: fn(T) -> Bool, one: T) {
+  require every value in after {
+    if is_chosen(value) { after.count_of(value) <= before.count_of(value) }
+  }
+
+  require before.count(is_chosen) <= after.count(is_chosen), is_chosen(one)
+  claim before.count_of(one) <= after.count_of(one)
+
+  no_more_chosen(before, after, value => is_chosen(value) and not identical(value, one))
+  prove before.count(is_chosen)
+    == before.count(value => is_chosen(value) and not identical(value, one)) + before.count_of(one)
+  prove after.count(is_chosen)
+    == after.count(value => is_chosen(value) and not identical(value, one)) + after.count_of(one)
+}

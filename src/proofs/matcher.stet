@@ -123,7 +123,7 @@ spec fn shows_seats(class: Class, seats: [Seat], places: [Place?], all: [Candida
       0 <= row < all.size
         and all[row].lottery_number == ticket_of(seat) + 1
         and all[row].place == place_of(seat, places)
-        and seat.holder.is_from(class, all[row].groups)
+        and seat.holder.is_from(class, all[row].groups, false)
     })
     and every row, one in all {
       if one.place is not none {

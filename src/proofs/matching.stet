@@ -9,7 +9,9 @@ pub spec fn Matching.is_sound(self, enrollment: Enrollment) -> Bool {
     and every ticket, entrant in enrollment.entrants {
       @missed[ticket] <= entrant.choices.size and every choice in 0..@missed[ticket] {
         at = entrant.choices[choice]
-        at < @rolls.size and refuses(enrollment.classes[at], @rolls[at], entrant.groups, ticket)
+        at < @rolls.size
+          and not was_in(enrollment.classes[at], entrant.earlier)
+          and refuses(enrollment.classes[at], @rolls[at], entrant.groups, ticket)
       }
     }
 }
@@ -28,20 +30,61 @@ spec fn Matching.seats_all(self, enrollment: Enrollment, started: Int, waiting: 
   }
 }
 
-spec fn is_roll_of(enrollment: Enrollment, class: Class, roll: Roll) -> Bool {
+pub spec fn is_roll_of(enrollment: Enrollment, class: Class, roll: Roll) -> Bool {
   roll.belongs_to(class)
     and every seat in roll.seats { is_application(enrollment, class, seat.holder) }
 }
 
 spec fn is_application(enrollment: Enrollment, class: Class, applicant: Applicant) -> Bool {
   ticket = applicant.standing.ticket
-  ticket < enrollment.entrants.size and applicant.is_from(class, enrollment.entrants[ticket].groups)
+  enrollment.entrants.get(ticket) is some(entrant)
+    and applicant.is_from(class, entrant.groups, was_in(class, entrant.earlier))
 }
 
 pub spec fn refuses(class: Class, roll: Roll, groups: [Text], ticket: Size) -> Bool {
   standing = Standing { tier: tier_of(class, groups), ticket }
-  roll.general_refuses(standing) and every at, reserve in class.reserves {
-    if groups.has(reserve.group) { roll.reserve_refuses(at, standing) }
+  roll.general_refuses(standing)
+    and (roll.crowds_out(standing) or every at, reserve in class.reserves {
+      if groups.has(reserve.group) { roll.reserve_refuses(at, standing) }
+    })
+}
+
+// A learner who is about to apply to their earlier class is one of those that it has room for.
+proof fn has_room_to_keep(
+  enrollment: Enrollment,
+  matched: Matching,
+  started: Int,
+  ticket: Size,
+  class: Class,
+  at: Size,
+) {
+  require matched.is_sound(enrollment), matched.seats_all(enrollment, started, ticket)
+  require ticket < enrollment.entrants.size,
+    at < enrollment.classes.size,
+    class == enrollment.classes[at]
+
+  spec seats = matched.rolls[at].seats
+  claim if enrollment.entrants[ticket].may_keep(class, at) {
+    seats.count(seat => seat.holder.standing.is_keeper()) < class.capacity
+  }
+
+  if enrollment.entrants[ticket].may_keep(class, at) {
+    prove every seat in seats { held_by(seats, seat.holder.standing.ticket) > 0 }
+    keepers = seats
+      .filter(seat => seat.holder.standing.is_keeper())
+      .map(seat => seat.holder.standing.ticket)
+    prove every keeper in keepers {
+      keeper != ticket
+        and keeper < enrollment.entrants.size
+        and enrollment.entrants[keeper].may_keep(class, at)
+    }
+
+    prove keepers.all_distinct(keeper => keeper)
+    counting.counts_each(
+      keepers + [ticket],
+      enrollment.entrants,
+      entrant => entrant.may_keep(class, at),
+    )
   }
 }
 

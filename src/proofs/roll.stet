@@ -250,3 +250,9 @@ proof fn reserves_fit(roll: Roll, end: Int) {
 
   if end > 0 { reserves_fit(roll, end - 1) }
 }
+
+spec fn is_newly_general(before: [Seat], after: [Seat], at: Int) -> Bool {
+  0 <= at < after.size
+    and after[at].reserve is none
+    and (at >= before.size or before[at].reserve is not none)
+}
