@@ -27,6 +27,10 @@ pub fn assign(classes: [Class], learners: [Learner], seed: Str) -> List<Outcome>
   claim succeeds == promises.are_valid(classes, learners)
   claim never panics
   claim terminates
+  claim if succeeds {
+    every outcome in result { outcome.earlier is none }
+  }
+
   claim if succeeds { promises.follows_lottery(learners, seed, result) }
   claim if succeeds {
     every row, outcome in result { promises.follows_choices(learners[row], outcome) }
@@ -48,6 +52,21 @@ pub fn assign_after(
   learners: [Learner],
   seed: Str,
 ) -> List<Outcome> fails Problem {
+  claim succeeds
+    == (promises.are_valid(classes, learners) and promises.can_follow(earlier, classes, learners))
+  claim never panics
+  claim terminates
+  claim if succeeds { promises.leaves_nobody_worse_off(earlier, learners, result) }
+  claim if succeeds { promises.recalls(earlier, learners, result) }
+  claim if succeeds { promises.follows_lottery(learners, seed, result) }
+  claim if succeeds {
+    every row, outcome in result { promises.follows_choices(learners[row], outcome) }
+  }
+
+  claim if succeeds {
+    every class in classes { promises.are_kept_in(class, learners, result) }
+  }
+
   matcher.assign(classes, learners, seed, earlier)
 }
 

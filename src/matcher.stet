@@ -5,10 +5,10 @@ import ./matching { Matching }
 import ./promises { Candidate }
 import ./proofs/counting
 import ./reasons { Miss, Rivals, Shares }
-import ./roll { Roll, Seat, Standing, held_in }
+import ./roll { Roll, Seat, Standing, held_in, keeper_tier }
 import ./rounds { EarlierResult }
 
-part proofs/matcher, proofs/reserves
+part proofs/matcher, proofs/refusals, proofs/reserves
 
 pub data Outcome {
   learner: Text,
@@ -36,7 +36,8 @@ pub fn assign(
   earlier: [EarlierResult] = [],
 ) -> List<Outcome> {
   // Valid lists are always accepted, and no others are.
-  claim succeeds == promises.are_valid(classes, learners)
+  claim succeeds
+    == (promises.are_valid(classes, learners) and promises.can_follow(earlier, classes, learners))
   claim never panics
   claim terminates
 
@@ -53,6 +54,8 @@ pub fn assign(
   }
 
   claim if succeeds { promises.follows_lottery(learners, seed, result) }
+  claim if succeeds { promises.recalls(earlier, learners, result) }
+  claim if succeeds { promises.leaves_nobody_worse_off(earlier, learners, result) }
 
   // Every class is shared out fairly, and those who missed it are told the true reasons.
   claim if succeeds {
@@ -62,7 +65,7 @@ pub fn assign(
   // Each learner is told the class that they have in the matching, which is proved to be fair, and
   // the lottery number that broke its ties.
   claim if succeeds {
-    entered = Enrollment(classes, learners, seed)
+    entered = Enrollment(classes, learners, seed, earlier)
     every row, ticket in entered.tickets {
       result[row].reports(learners[row], matching.run(entered).missed[ticket])
         and result[row].lottery_number == ticket + 1
@@ -77,7 +80,8 @@ pub fn assign(
     classes.size,
     at => matching.reseated(enrollment, classes[at], matched.rolls[at]),
   )
-  places = find_places(enrollment, Matching { rolls, missed: matched.missed })
+  places = find_places(enrollment, rolls, proof_only(matched))
+  proof all_have_places(enrollment, matched, rolls, places)
   shares = List.filled_by(
     rolls.size,
     at => shares_of(enrollment, enrollment.classes[at], rolls[at], places),
@@ -85,7 +89,9 @@ pub fn assign(
   outcomes = enrollment.tickets.map(
     ticket => outcome_of(enrollment, matched, shares, ticket, places[ticket])
   )
-  proof keeps_promises(Run { learners, enrollment, matched, places, outcomes })
+  spec run = Run { learners, enrollment, matched, rolls, places, shares, outcomes }
+  proof keeps_promises(run)
+  proof keeps_earlier_places(run, earlier)
   outcomes
 }
 
@@ -111,7 +117,14 @@ fn outcome_of(
   place: Place?,
 ) -> Outcome {
   proved require ticket < enrollment.entrants.size and matched.is_sound(enrollment)
-  claim result.lottery_number == ticket + 1 and result.counts_seats(enrollment, matched, ticket)
+  proved require shares.size == enrollment.classes.size and every at, share in shares {
+    every seat in share.seats {
+      if seat.reserve is some(held) { held < enrollment.classes[at].reserves.size }
+    }
+  }
+
+  claim result.lottery_number == ticket + 1 and result.counts_seats(enrollment, shares, ticket)
+  claim result.earlier == enrollment.entrants[ticket].earlier
   claim if result.placement is some(got) { place == got.place }
   claim every learner: Learner {
     if enrollment.entrants[ticket].stands_for(learner, enrollment.classes) {
@@ -142,6 +155,12 @@ fn outcome_of(
 
 // `places` has the kind of place that each ticket holds.
 fn shares_of(enrollment: Enrollment, class: Class, roll: Roll, places: [Place?]) -> Shares {
+  proved require every seat in roll.seats {
+    ticket_of(seat) < places.size == enrollment.entrants.size
+  }
+
+  claim are_shares_of(enrollment, class, roll.seats, places, result)
+
   seats = roll.seats.filter(seat => not enrollment.entrants[seat.holder.standing.ticket].had(class))
   Shares {
     kept_places: roll.seats.size - seats.size,
@@ -152,26 +171,29 @@ fn shares_of(enrollment: Enrollment, class: Class, roll: Roll, places: [Place?])
 }
 
 // Returns the kind of place that each ticket holds.
-fn find_places(enrollment: Enrollment, matched: Matching) -> List<Place?> {
-  proved require matched.is_sound(enrollment)
-    and fairness.gives_one_class_at_most(enrollment, matched)
+fn find_places(
+  enrollment: Enrollment,
+  rolls: [Roll],
+  matched: ProofOnly<Matching>,
+) -> List<Place?> {
+  proved require are_reseated(enrollment, matched, rolls)
   claim result.size == enrollment.entrants.size
-  claim every at, roll in matched.rolls { names_places(enrollment.classes[at], roll.seats, result) }
+  claim every at, roll in rolls { names_places(enrollment.classes[at], roll.seats, result) }
 
   var places = List<Place?>.filled(enrollment.entrants.size, none)
-  for at, roll in matched.rolls {
+  for at, roll in rolls {
     invariant every done in 0..at {
-      names_places(enrollment.classes[done], matched.rolls[done].seats, places)
+      names_places(enrollment.classes[done], rolls[done].seats, places)
     }
 
     spec before = places
-    proof seats_its_own(enrollment, matched, at)
+    proof seats_its_own(enrollment, matched, rolls, at)
     record_places(enrollment.classes[at], roll, edit places)
     prove every done in 0..at {
-      names_places(enrollment.classes[done], matched.rolls[done].seats, places)
+      names_places(enrollment.classes[done], rolls[done].seats, places)
     } by {
-      seats_its_own(enrollment, matched, done)
-      keeps_names(enrollment.classes[done], matched.rolls[done].seats, before, places)
+      seats_its_own(enrollment, matched, rolls, done)
+      keeps_names(enrollment.classes[done], rolls[done].seats, before, places)
     }
   }
 

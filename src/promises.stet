@@ -1,5 +1,5 @@
-// What `places.assign` promises the registrar. These rules read only the lists that it's given and
-// the outcomes that it returns, and share none of its code.
+// What `places.assign` and `places.assign_after` promise the registrar. These rules read only the
+// lists that they're given and the outcomes that they return, and share none of their code.
 import sha256
 import ./enrollment { Class, Learner, Reserve }
 import ./matcher { Outcome, Place }
@@ -69,15 +69,44 @@ pub spec fn was_in(class: Class, earlier: EarlierResult?) -> Bool {
   earlier is some(past) and past.class is some(had) and had == class.name
 }
 
-// The learners are numbered from 1, with no repeats, in the order of their hashes.
+// Each outcome repeats its learner's earlier result, if they have one. The rules below go by that.
+pub spec fn recalls(earlier: [EarlierResult], learners: [Learner], outcomes: [Outcome]) -> Bool {
+  outcomes.size == learners.size
+    and every row, outcome in outcomes { outcome.earlier == result_of(learners[row], earlier) }
+}
+
+// Whoever still lists their earlier class has it, or one that they now rank higher.
+pub spec fn leaves_nobody_worse_off(
+  earlier: [EarlierResult],
+  learners: [Learner],
+  outcomes: [Outcome],
+) -> Bool {
+  outcomes.size == learners.size and every past in earlier {
+    every row, learner in learners {
+      every rank, choice in learner.choices {
+        if learner.name == past.learner and past.class == choice {
+          outcomes[row].placement is some(got)
+            and any better in 0..=rank { learner.choices[better] == got.class }
+        }
+      }
+    }
+  }
+}
+
+// The learners are numbered from 1, with no repeats. Those who had a number keep it, and the rest
+// follow them in the order of their hashes.
 pub spec fn follows_lottery(learners: [Learner], seed: Str, outcomes: [Outcome]) -> Bool {
   outcomes.size == learners.size
     and outcomes.all_distinct(outcome => outcome.lottery_number)
     and (every outcome in outcomes { 1 <= outcome.lottery_number <= learners.size })
+    and (every outcome in outcomes {
+      if outcome.earlier is some(past) { outcome.lottery_number == past.lottery_number }
+    })
     and every one, first in outcomes {
       every other, second in outcomes {
-        if first.lottery_number < second.lottery_number {
-          lottery_hash(seed, learners[one].name) <= lottery_hash(seed, learners[other].name)
+        if first.earlier is none and first.lottery_number < second.lottery_number {
+          second.earlier is none
+            and lottery_hash(seed, learners[one].name) <= lottery_hash(seed, learners[other].name)
         }
       }
     }
@@ -104,8 +133,9 @@ pub spec fn follows_choices(learner: Learner, outcome: Outcome) -> Bool {
 pub spec data Candidate {
   groups: List<Text>,
   lottery_number: Int,
-  place: Place?,  // Their kind of place, if they're in this class.
-  missed: Bool,   // They'd rather have had this class than their result.
+  place: Place?,            // Their kind of place, if they're in this class.
+  missed: Bool,             // They'd rather have had this class than their result.
+  is_keeper: Bool = false,  // They're in this class, and were before this round.
 }
 
 // Returns every learner, in the order given, whether or not they chose the class.
@@ -124,6 +154,9 @@ pub spec fn candidate(class: Class, learner: Learner, outcome: Outcome) -> Candi
       none
     },
     missed: any miss in outcome.misses { miss.class == class.name },
+    is_keeper: was_in(class, outcome.earlier)
+      and outcome.placement is some(got)
+      and got.class == class.name,
   }
 }
 
@@ -135,6 +168,7 @@ pub spec fn are_kept_in(class: Class, learners: [Learner], outcomes: [Outcome]) 
     and is_stable(class, all)
     and fills_most_reserved_places(class, all)
     and fits_in_strongest_members(class, all)
+    and passes_over_only_for_reserves(class, all)
     and gives_true_reasons(class, all, outcomes)
 }
 
@@ -172,25 +206,35 @@ pub spec fn is_stable(class: Class, all: [Candidate]) -> Bool {
 pub spec fn is_fairly_refused(refused: Candidate, class: Class, all: [Candidate]) -> Bool {
   // No seat is empty.
   all.count(one => one.place is not none) == class.capacity
-    // None of the places that were reserved for them was released.
-    and (every reserve in class.reserves {
+    // None of the places that were reserved for them was released, unless keepers left no room.
+    and (is_crowded_out(refused, class, all) or every reserve in class.reserves {
       if refused.groups.has(reserve.group) {
         all.count(one => one.uses_reserve(reserve.group)) == reserve.places
       }
     })
-    // Each place that they qualified for went to someone with a stronger claim.
+    // Each place that they qualified for was kept, or went to someone with a stronger claim.
     and every one in all {
       if one.place is some(place) and refused.qualifies_for(place) {
-        one.comes_before(refused, class)
+        one.is_keeper or one.comes_before(refused, class)
       }
     }
 }
 
+// The class has keepers, and each of its other places went to a stronger member, in a reserve.
+pub spec fn is_crowded_out(refused: Candidate, class: Class, all: [Candidate]) -> Bool {
+  (any one in all { one.is_keeper }) and every one in all {
+    if one.place is some(place) and not one.is_keeper {
+      place is :reserved(_) and one.comes_before(refused, class)
+    }
+  }
+}
+
 // A plan is any other way to share out a class's reserved places among the members who have the
 // class or would rather have had it. It gives the group whose place each candidate would use, if
-// any.
+// any. It has to leave room for the keepers, which with no keepers it always does.
 pub spec fn is_plan(plan: [Text?], class: Class, all: [Candidate]) -> Bool {
   plan.size == all.size
+    and places_needed(plan, all, all.size) <= class.capacity
     and (every reserve in class.reserves { plan.count_of(reserve.group) <= reserve.places })
     and every row, planned in plan {
       if planned is some(group) {
@@ -199,6 +243,12 @@ pub spec fn is_plan(plan: [Text?], class: Class, all: [Candidate]) -> Bool {
           and any reserve in class.reserves { reserve.group == group }
       }
     }
+}
+
+// Counts the keepers and those in the plan, among the first `end` candidates.
+pub spec fn places_needed(plan: [Text?], all: [Candidate], end: Int) -> Int {
+  range_list(0, end)
+    .count(row => all.get(row) is some(one) and (one.is_keeper or plan.get(row) is some(some(_))))
 }
 
 // However learners were moved between reserves, no fewer places would be released.
@@ -211,7 +261,8 @@ pub spec fn fills_most_reserved_places(class: Class, all: [Candidate]) -> Bool {
   }
 }
 
-// A member who has no reserved place could only be given one by taking one from somebody stronger.
+// A member who has no reserved place could only be given one by taking one from somebody stronger,
+// or if they missed the class, from a keeper.
 pub spec fn fits_in_strongest_members(class: Class, all: [Candidate]) -> Bool {
   every plan: List<Text?> {
     every row, member in all {
@@ -221,11 +272,49 @@ pub spec fn fits_in_strongest_members(class: Class, all: [Candidate]) -> Bool {
         any other, holder in all {
           holder.place is some(:reserved(_))
             and plan[other] is none
-            and holder.comes_before(member, class)
+            and (holder.comes_before(member, class) or (member.missed and holder.is_keeper))
         }
       }
     }
   }
+}
+
+// Apart from keepers, a learner only gets in ahead of a stronger one by letting one more reserved
+// place be filled. If the two were exchanged, every plan would fill fewer.
+pub spec fn passes_over_only_for_reserves(class: Class, all: [Candidate]) -> Bool {
+  every plan: List<Text?> {
+    every weaker in 0..all.size {
+      every stronger in 0..all.size {
+        if is_exchange(plan, weaker, stronger, class, all) {
+          plan.count(planned => planned is not none)
+            < all.count(one => one.place is some(:reserved(_)))
+        }
+      }
+    }
+  }
+}
+
+// The plan is for the class as it would be if one holder gave way to a stronger learner who missed
+// it.
+pub spec fn is_exchange(
+  plan: [Text?],
+  weaker: Int,
+  stronger: Int,
+  class: Class,
+  all: [Candidate],
+) -> Bool {
+  is_plan(plan, class, all)
+    and 0 <= weaker < all.size
+    and 0 <= stronger < all.size
+    and all[weaker].place is not none
+    and not all[weaker].is_keeper
+    and all[stronger].missed
+    and all[stronger].comes_before(all[weaker], class)
+    and every row, planned in plan {
+      if planned is not none {
+        row == stronger or (row != weaker and all[row].place is not none)
+      }
+    }
 }
 
 // Each reason that a learner is given for missing this class agrees with everyone's outcomes.
@@ -241,21 +330,26 @@ pub spec fn gives_true_reasons(class: Class, all: [Candidate], outcomes: [Outcom
 
 pub spec fn is_true_reason(miss: Miss, refused: Candidate, class: Class, all: [Candidate]) -> Bool {
   miss.priority_group == class.priority.first_where(group => refused.groups.has(group))
-    and miss.open_places == all.count(one => one.place is some(:open))
-    and miss.released_places == all.count(one => one.place is some(:released))
-    and miss.other_reserved_places
-      == all.count(one => one.place is some(:reserved(group)) and not refused.groups.has(group))
+    and miss.kept_places == all.count(one => one.is_keeper)
+    and miss.open_places == all.count(one => not one.is_keeper and one.place is some(:open))
+    and miss.released_places == all.count(one => not one.is_keeper and one.place is some(:released))
+    and miss.other_reserved_places == all.count(
+      one => not one.is_keeper
+        and one.place is some(:reserved(group))
+        and not refused.groups.has(group)
+    )
     and are_true_rivals(miss.rivals, none, refused, class, all)
     and miss.own_reserves.all_distinct(own => own.group)
     and every own in miss.own_reserves {
       refused.groups.has(own.group)
-        and 0 < own.places == all.count(one => one.uses_reserve(own.group))
+        and 0 < own.places == all.count(one => one.won_place_in(own.group))
         and are_true_rivals(own.rivals, own.group, refused, class, all)
     }
 }
 
 // Everyone who is counted holds such a place, and came first for the reason that's given. These are
-// the places reserved for `group`, or for none, the open and released ones.
+// the places reserved for `group`, or for none, the open and released ones. Kept places are left
+// out.
 pub spec fn are_true_rivals(
   rivals: Rivals,
   group: Text?,
@@ -264,20 +358,25 @@ pub spec fn are_true_rivals(
   all: [Candidate],
 ) -> Bool {
   rivals.by_priority
-      == all.count(one => one.sits_in(group) and one.has_priority_over(refused, class))
+      == all.count(one => one.won_place_in(group) and one.has_priority_over(refused, class))
     and rivals.by_lottery
-      == all.count(one => one.sits_in(group) and one.wins_tie_with(refused, class))
+      == all.count(one => one.won_place_in(group) and one.wins_tie_with(refused, class))
 }
 
 // The places add up to the capacity, and a rival is counted for each that the learner qualified
-// for.
+// for and that wasn't kept.
 pub spec fn accounts_for_every_place(miss: Miss, class: Class) -> Bool {
   general = miss.open_places + miss.released_places
-  general + miss.own_reserves.sum(own => own.places) + miss.other_reserved_places == class.capacity
+  miss.kept_places + general + miss.own_reserves.sum(own => own.places) + miss.other_reserved_places
+      == class.capacity
     and miss.rivals.by_priority + miss.rivals.by_lottery == general
     and every own in miss.own_reserves {
       own.rivals.by_priority + own.rivals.by_lottery == own.places
     }
+}
+
+pub spec fn Candidate.won_place_in(self, group: Text?) -> Bool {
+  not @is_keeper and @sits_in(group)
 }
 
 pub spec fn Candidate.sits_in(self, group: Text?) -> Bool {

@@ -38,7 +38,11 @@ internal data Shares {
 // The class refused the learner who has these groups and this ticket.
 internal fn Miss.new(class: Class, shares: Shares, groups: [Text], ticket: Size) -> Miss {
   proved require promises.is_valid_class(class)
-  claim result.class == class.name and result.counts_seats(class, shares.seats, groups, ticket)
+  proved require every seat in shares.seats {
+    if seat.reserve is some(at) { at < class.reserves.size }
+  }
+
+  claim result.class == class.name and result.counts_seats(class, shares, groups, ticket)
 
   applicant = Applicant(class, groups, ticket)
   var own_reserves = List<OwnReserve>(), other_reserved_places = 0
@@ -63,6 +67,7 @@ internal fn Miss.new(class: Class, shares: Shares, groups: [Text], ticket: Size)
     }
   }
 
+  proof all_reserves(class, shares.seats, groups)
   Miss {
     class: class.name,
     priority_group: class.priority.get(applicant.standing.tier),

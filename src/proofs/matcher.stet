@@ -46,12 +46,21 @@ spec fn ends_in(enrollment: Enrollment, matched: Matching, ticket: Int, at: Int)
     and choice == at
 }
 
-// A class has one seat for each learner who ends in it, and no others.
-proof fn seats_its_own(enrollment: Enrollment, matched: Matching, at: Int) {
-  require matched.is_sound(enrollment) and fairness.gives_one_class_at_most(enrollment, matched)
-  require 0 <= at < matched.rolls.size
+// `rolls` has the matching's holders, with their kinds of place worked out afresh.
+spec fn are_reseated(enrollment: Enrollment, matched: Matching, rolls: [Roll]) -> Bool {
+  matched.is_sound(enrollment)
+    and fairness.gives_one_class_at_most(enrollment, matched)
+    and rolls.size == matched.rolls.size
+    and every at, roll in rolls {
+      matching.is_reseating(enrollment, enrollment.classes[at], matched.rolls[at], roll)
+    }
+}
 
-  spec seats = matched.rolls[at].seats
+// A class has one seat for each learner who ends in it, and no others.
+proof fn seats_its_own(enrollment: Enrollment, matched: Matching, rolls: [Roll], at: Int) {
+  require are_reseated(enrollment, matched, rolls), 0 <= at < rolls.size
+
+  spec seats = rolls[at].seats
   claim seats.all_distinct(ticket_of)
   claim every seat in seats { ends_in(enrollment, matched, ticket_of(seat), at) }
   claim every ticket in 0..enrollment.entrants.size {
@@ -61,18 +70,43 @@ proof fn seats_its_own(enrollment: Enrollment, matched: Matching, at: Int) {
   }
 }
 
-// Each miss counts the seats of its class.
-spec fn Outcome.counts_seats(
-  self,
+proof fn all_have_places(
   enrollment: Enrollment,
   matched: Matching,
-  ticket: Size,
+  rolls: [Roll],
+  places: [Place?],
+) {
+  require are_reseated(enrollment, matched, rolls), places.size == enrollment.entrants.size
+  require every at, roll in rolls { names_places(enrollment.classes[at], roll.seats, places) }
+  claim every ticket, entrant in enrollment.entrants {
+    if matched.missed[ticket] < entrant.choices.size { places[ticket] is not none }
+  } by {
+    seats_its_own(enrollment, matched, rolls, entrant.choices[matched.missed[ticket]])
+  }
+}
+
+// `shares` has the seats that weren't kept, and counts their kinds.
+spec fn are_shares_of(
+  enrollment: Enrollment,
+  class: Class,
+  seats: [Seat],
+  places: [Place?],
+  shares: Shares,
 ) -> Bool {
+  shares.seats == seats.filter(seat => not fairness.was_in(enrollment, ticket_of(seat), class))
+    and shares.kept_places + shares.seats.size == seats.size
+    and shares.open_places == shares.seats.count(seat => place_of(seat, places) is some(:open))
+    and shares.released_places
+      == shares.seats.count(seat => place_of(seat, places) is some(:released))
+}
+
+// Each miss counts the seats of its class.
+spec fn Outcome.counts_seats(self, enrollment: Enrollment, shares: [Shares], ticket: Size) -> Bool {
   ticket < enrollment.entrants.size and every choice, miss in @misses {
     entrant = enrollment.entrants[ticket]
     entrant.choices.get(choice) is some(at)
-      and at < enrollment.classes.size == matched.rolls.size
-      and miss.counts_seats(enrollment.classes[at], matched.rolls[at].seats, entrant.groups, ticket)
+      and at < enrollment.classes.size == shares.size
+      and miss.counts_seats(enrollment.classes[at], shares[at], entrant.groups, ticket)
   }
 }
 
@@ -81,7 +115,9 @@ spec data Run {
   learners: List<Learner>,
   enrollment: Enrollment,
   matched: Matching,
+  rolls: List<Roll>,
   places: List<Place?>,
+  shares: List<Shares>,
   outcomes: List<Outcome>,
 }
 
@@ -90,8 +126,11 @@ spec fn Run.is_complete(self) -> Bool {
   classes = @enrollment.classes
   tickets = @enrollment.tickets
   promises.are_valid(classes, @learners)
-    and @matched.is_sound(@enrollment)
-    and fairness.gives_one_class_at_most(@enrollment, @matched)
+    and are_reseated(@enrollment, @matched, @rolls)
+    and @shares.size == @rolls.size
+    and (every at, roll in @rolls {
+      are_shares_of(@enrollment, classes[at], roll.seats, @places, @shares[at])
+    })
     and @learners.size
       == tickets.size
       == @enrollment.entrants.size
@@ -99,13 +138,14 @@ spec fn Run.is_complete(self) -> Bool {
       == @outcomes.size
     and tickets.all_distinct(ticket => ticket)
     and (every ticket in 0..tickets.size { tickets.has(ticket) })
-    and (every at, roll in @matched.rolls { names_places(classes[at], roll.seats, @places) })
+    and (every at, roll in @rolls { names_places(classes[at], roll.seats, @places) })
     and every row, ticket in tickets {
       ticket < tickets.size
         and @enrollment.entrants[ticket].stands_for(@learners[row], classes)
         and @outcomes[row].reports(@learners[row], @matched.missed[ticket])
         and @outcomes[row].lottery_number == ticket + 1
-        and @outcomes[row].counts_seats(@enrollment, @matched, ticket)
+        and @outcomes[row].counts_seats(@enrollment, @shares, ticket)
+        and @outcomes[row].earlier == @enrollment.entrants[ticket].earlier
         and if @outcomes[row].placement is some(got) { @places[ticket] == got.place }
     }
 }
@@ -116,17 +156,34 @@ spec fn row_of(seat: Seat, all: [Candidate]) -> Int {
 
 // The candidates who have a place are the holders of these seats, one each.
 spec fn shows_seats(class: Class, seats: [Seat], places: [Place?], all: [Candidate]) -> Bool {
+  names_places(class, seats, places)
+    and shows_holders(class, seats, places, all, true)
+    and all.all_distinct(one => one.lottery_number)
+    and every one in all {
+      if one.is_keeper { one.place is not none }
+    }
+}
+
+// These are the seats of all the holders, or of all but the keepers.
+spec fn shows_holders(
+  class: Class,
+  seats: [Seat],
+  places: [Place?],
+  all: [Candidate],
+  with_keepers: Bool,
+) -> Bool {
   seats.all_distinct(ticket_of)
-    and names_places(class, seats, places)
     and (every seat in seats {
       row = row_of(seat, all)
       0 <= row < all.size
+        and (with_keepers or not all[row].is_keeper)
+        and is_kind_of(class, seat, all[row].place)
         and all[row].lottery_number == ticket_of(seat) + 1
         and all[row].place == place_of(seat, places)
         and seat.holder.is_from(class, all[row].groups, false)
     })
     and every row, one in all {
-      if one.place is not none {
+      if one.place is not none and (with_keepers or not one.is_keeper) {
         any seat in seats { row_of(seat, all) == row }
       }
     }
@@ -137,10 +194,14 @@ proof fn outcomes_show_seats(run: Run, at: Int) {
 
   spec class = run.enrollment.classes[at]
   spec all = promises.candidates(class, run.learners, run.outcomes)
-  spec seats = run.matched.rolls[at].seats
+  spec seats = run.rolls[at].seats
   claim shows_seats(class, seats, run.places, all)
+  claim every seat in seats {
+    all[row_of(seat, all)].is_keeper == fairness.was_in(run.enrollment, ticket_of(seat), class)
+      and all[row_of(seat, all)].groups == run.enrollment.entrants[ticket_of(seat)].groups
+  }
 
-  seats_its_own(run.enrollment, run.matched, at)
+  seats_its_own(run.enrollment, run.matched, run.rolls, at)
   prove all.size == run.learners.size
   prove every row, ticket in run.enrollment.tickets {
     all[row].lottery_number == ticket + 1
@@ -160,18 +221,91 @@ proof fn outcomes_show_seats(run: Run, at: Int) {
   }
 }
 
+// `shares` has the seats of those who aren't keepers, and its totals are the outcomes'.
+spec fn shows_shares(class: Class, shares: Shares, places: [Place?], all: [Candidate]) -> Bool {
+  shows_holders(class, shares.seats, places, all, false)
+    and shares.kept_places == all.count(one => one.is_keeper)
+    and shares.kept_places + shares.seats.size == all.count(one => one.place is not none)
+    and shares.open_places == all.count(one => not one.is_keeper and one.place is some(:open))
+    and shares.released_places
+      == all.count(one => not one.is_keeper and one.place is some(:released))
+    and shares.open_places + shares.released_places
+      == shares.seats.count(seat => seat.reserve is none)
+}
+
+proof fn outcomes_show_shares(
+  enrollment: Enrollment,
+  class: Class,
+  seats: [Seat],
+  places: [Place?],
+  shares: Shares,
+  all: [Candidate],
+) {
+  require promises.is_valid_class(class),
+    shows_seats(class, seats, places, all),
+    are_shares_of(enrollment, class, seats, places, shares)
+  require every seat in seats {
+    all[row_of(seat, all)].is_keeper == fairness.was_in(enrollment, ticket_of(seat), class)
+  }
+
+  claim shows_shares(class, shares, places, all)
+
+  prove shows_holders(class, shares.seats, places, all, false)
+  prove all.count(one => one.place is not none)
+    == all.count(one => one.is_keeper)
+      + all.count(one => not one.is_keeper and one.place is not none)
+  prove every seat in shares.seats {
+    (seat.reserve is none) == (place_of(seat, places) is some(:open | :released))
+  }
+
+  prove shares.open_places + shares.released_places
+    == shares.seats.count(seat => seat.reserve is none)
+
+  totals_agree(class, seats, places, all)
+  count_holders(
+    class,
+    shares.seats,
+    places,
+    all,
+    false,
+    _ => true,
+    one => not one.is_keeper and one.place is not none,
+  )
+  count_holders(
+    class,
+    shares.seats,
+    places,
+    all,
+    false,
+    seat => place_of(seat, places) is some(:open),
+    one => not one.is_keeper and one.place is some(:open),
+  )
+  count_holders(
+    class,
+    shares.seats,
+    places,
+    all,
+    false,
+    seat => place_of(seat, places) is some(:released),
+    one => not one.is_keeper and one.place is some(:released),
+  )
+}
+
 // Counting the candidates who have some kind of place is the same as counting seats.
 proof fn count_holders(
   class: Class,
   seats: [Seat],
   places: [Place?],
   all: [Candidate],
+  with_keepers: Bool,
   of_seat: fn(Seat) -> Bool,
   of_holder: fn(Candidate) -> Bool,
 ) {
-  require shows_seats(class, seats, places, all)
+  require shows_holders(class, seats, places, all, with_keepers)
   require every one in all {
-    if of_holder(one) { one.place is not none }
+    if of_holder(one) {
+      one.place is not none and (with_keepers or not one.is_keeper)
+    }
   }
 
   require every seat in seats { of_seat(seat) == of_holder(all[row_of(seat, all)]) }
@@ -188,7 +322,15 @@ proof fn totals_agree(class: Class, seats: [Seat], places: [Place?], all: [Candi
     == min(promises.unreserved(class), seats.count(seat => seat.reserve is none))
   claim all.count(one => one.place is some(:open)) + all.count(one => one.place is some(:released))
       == seats.count(seat => seat.reserve is none) by {
-    count_holders(class, seats, places, all, seat => seat.reserve is none, one => one.sits_in(none))
+    count_holders(
+      class,
+      seats,
+      places,
+      all,
+      true,
+      seat => seat.reserve is none,
+      one => one.sits_in(none),
+    )
   }
 
   claim every at, reserve in class.reserves {
@@ -199,17 +341,19 @@ proof fn totals_agree(class: Class, seats: [Seat], places: [Place?], all: [Candi
       seats,
       places,
       all,
+      true,
       seat => seat.reserve is some(held) and held == at,
       one => one.uses_reserve(reserve.group),
     )
   }
 
-  count_holders(class, seats, places, all, _ => true, one => one.place is not none)
+  count_holders(class, seats, places, all, true, _ => true, one => one.place is not none)
   count_holders(
     class,
     seats,
     places,
     all,
+    true,
     seat => place_of(seat, places) is some(:open),
     one => one.place is some(:open),
   )
@@ -240,62 +384,6 @@ proof fn seats_keep_limits(class: Class, roll: Roll, places: [Place?], all: [Can
   }
 }
 
-// Nobody who missed the class is in it, and its roll refuses them all.
-spec fn shows_refusals(class: Class, roll: Roll, all: [Candidate]) -> Bool {
-  all.all_distinct(one => one.lottery_number) and every one in all {
-    if one.missed {
-      one.place is none
-        and Size.of(one.lottery_number - 1) is some(ticket)
-        and matching.refuses(class, roll, one.groups, ticket)
-    }
-  }
-}
-
-spec fn shows_roll(class: Class, roll: Roll, places: [Place?], all: [Candidate]) -> Bool {
-  promises.is_valid_class(class)
-    and roll.belongs_to(class)
-    and shows_seats(class, roll.seats, places, all)
-    and shows_refusals(class, roll, all)
-}
-
-proof fn outcomes_show_refusals(run: Run, at: Int) {
-  require run.is_complete(), 0 <= at < run.enrollment.classes.size
-
-  spec class = run.enrollment.classes[at]
-  spec all = promises.candidates(class, run.learners, run.outcomes)
-  claim shows_refusals(class, run.matched.rolls[at], all)
-
-  prove every row, ticket in run.enrollment.tickets {
-    every choice, miss in run.outcomes[row].misses {
-      if miss.class == class.name {
-        run.enrollment.entrants[ticket].choices[choice] == at and all[row].place is none
-      }
-    }
-  }
-}
-
-proof fn refusal_is_fair(
-  class: Class,
-  roll: Roll,
-  places: [Place?],
-  all: [Candidate],
-  refused: Candidate,
-) {
-  require shows_roll(class, roll, places, all)
-  require refused.missed, any one in all { one == refused }
-  claim promises.is_fairly_refused(refused, class, all)
-
-  totals_agree(class, roll.seats, places, all)
-  prove every seat in roll.seats {
-    holder = all[row_of(seat, all)]
-    if holder.place is some(place) and refused.qualifies_for(place) {
-      holder.comes_before(refused, class)
-    }
-  } by {
-    standings_agree(class, all[row_of(seat, all)], refused)
-  }
-}
-
 // `reserve` is the position of the reserve for `group`, or both are none.
 proof fn rivals_are_true(
   class: Class,
@@ -308,7 +396,7 @@ proof fn rivals_are_true(
   reserve: Size?,
   group: Text?,
 ) {
-  require promises.is_valid_class(class), shows_seats(class, seats, places, all)
+  require promises.is_valid_class(class), shows_holders(class, seats, places, all, false)
   require standing.tier == roll.tier_of(class, refused.groups),
     standing.ticket + 1 == refused.lottery_number
   require if reserve is some(at) {
@@ -318,70 +406,86 @@ proof fn rivals_are_true(
   }
 
   require rivals.counts_seats(seats, reserve, standing)
-  require every seat in seats {
-    if seat.reserve == reserve { seat.holder.standing < standing }
+  require every one in all {
+    if one.won_place_in(group) { one.comes_before(refused, class) }
   }
 
   claim promises.are_true_rivals(rivals, group, refused, class, all)
   claim rivals.by_priority + rivals.by_lottery == seats.count(seat => seat.reserve == reserve)
+  claim all.count(one => one.won_place_in(group)) == seats.count(seat => seat.reserve == reserve)
 
   prove every seat in seats {
     holder = all[row_of(seat, all)]
-    holder.sits_in(group) == (seat.reserve == reserve)
+    holder.won_place_in(group) == (seat.reserve == reserve)
       and holder.has_priority_over(refused, class) == (seat.holder.standing.tier < standing.tier)
       and refused.has_priority_over(holder, class) == (standing.tier < seat.holder.standing.tier)
   } by {
     standings_agree(class, all[row_of(seat, all)], refused)
   }
 
+  prove every seat in seats {
+    if seat.reserve == reserve { seat.holder.standing < standing }
+  }
+
   count_holders(
     class,
     seats,
     places,
     all,
-    seat => seat.reserve == reserve and seat.holder.standing.tier < standing.tier,
-    one => one.sits_in(group) and one.has_priority_over(refused, class),
+    false,
+    seat => seat.reserve == reserve,
+    one => one.won_place_in(group),
   )
   count_holders(
     class,
     seats,
     places,
     all,
+    false,
+    seat => seat.reserve == reserve and seat.holder.standing.tier < standing.tier,
+    one => one.won_place_in(group) and one.has_priority_over(refused, class),
+  )
+  count_holders(
+    class,
+    seats,
+    places,
+    all,
+    false,
     seat => seat.reserve == reserve
       and seat.holder.standing.tier == standing.tier
       and seat.holder.standing.ticket < standing.ticket,
-    one => one.sits_in(group) and one.wins_tie_with(refused, class),
+    one => one.won_place_in(group) and one.wins_tie_with(refused, class),
   )
 }
 
 proof fn reason_is_true(
   class: Class,
-  roll: Roll,
+  shares: Shares,
   places: [Place?],
   all: [Candidate],
   refused: Candidate,
   standing: Standing,
   miss: Miss,
 ) {
-  require shows_roll(class, roll, places, all)
-  require refused.missed, any one in all { one == refused }
+  require promises.is_valid_class(class), shows_shares(class, shares, places, all)
+  require promises.is_fairly_refused(refused, class, all)
   require standing == standing_of(class, refused.groups, standing.ticket),
     standing.ticket + 1 == refused.lottery_number
-  require miss.counts_seats(class, roll.seats, refused.groups, standing.ticket)
+  require miss.counts_seats(class, shares, refused.groups, standing.ticket)
   claim promises.is_true_reason(miss, refused, class, all)
   claim promises.accounts_for_every_place(miss, class)
 
-  seats = roll.seats
-  prove matching.refuses(class, roll, refused.groups, standing.ticket)
-  prove every seat in seats { ticket_of(seat) != standing.ticket }
-  totals_agree(class, seats, places, all)
+  seats = shares.seats
   count_holders(
     class,
     seats,
     places,
     all,
+    false,
     seat => reasons.is_for_others(seat, class, refused.groups),
-    one => one.place is some(:reserved(group)) and not refused.groups.has(group),
+    one => not one.is_keeper
+      and one.place is some(:reserved(group))
+      and not refused.groups.has(group),
   )
   rivals_are_true(class, seats, places, all, refused, standing, miss.rivals, none, none)
   prove every own in miss.own_reserves {
@@ -389,6 +493,7 @@ proof fn reason_is_true(
       if own.counts_seats(class, at, seats, refused.groups, standing.ticket) {
         promises.are_true_rivals(own.rivals, own.group, refused, class, all)
           and own.rivals.by_priority + own.rivals.by_lottery == own.places
+          and own.places == all.count(one => one.won_place_in(own.group))
       }
     }
   } by {
@@ -401,10 +506,11 @@ proof fn reasons_are_true(run: Run, at: Int) {
 
   spec class = run.enrollment.classes[at]
   spec all = promises.candidates(class, run.learners, run.outcomes)
+
+  require promises.is_stable(class, all), shows_shares(class, run.shares[at], run.places, all)
+
   claim promises.gives_true_reasons(class, all, run.outcomes)
 
-  outcomes_show_seats(run, at)
-  outcomes_show_refusals(run, at)
   prove every row, ticket in run.enrollment.tickets {
     every choice, miss in run.outcomes[row].misses {
       if miss.class == class.name {
@@ -416,7 +522,7 @@ proof fn reasons_are_true(run: Run, at: Int) {
     prove run.enrollment.entrants[ticket].choices[choice] == at
     reason_is_true(
       class,
-      run.matched.rolls[at],
+      run.shares[at],
       run.places,
       all,
       all[row],
@@ -442,16 +548,37 @@ proof fn keeps_promises_in(run: Run, at: Int) {
   claim promises.are_kept_in(class, run.learners, run.outcomes)
 
   all = promises.candidates(class, run.learners, run.outcomes)
-  held = run.matched.rolls[at]
+  held = run.rolls[at]
   outcomes_show_seats(run, at)
   outcomes_show_refusals(run, at)
   seats_keep_limits(class, held, run.places, all)
   prove every one in all {
     if one.missed { promises.is_fairly_refused(one, class, all) }
   } by {
-    refusal_is_fair(class, held, run.places, all, one)
+    refusal_is_fair(class, run.matched.rolls[at], all, one)
   }
 
-  no_plan_is_better(class, held, run.places, all)
+  no_plan_is_better(class, run.matched.rolls[at], held, run.places, all)
+  outcomes_show_shares(run.enrollment, class, held.seats, run.places, run.shares[at], all)
   reasons_are_true(run, at)
+}
+
+proof fn keeps_earlier_places(run: Run, earlier: [EarlierResult]) {
+  require run.is_complete(), promises.recalls(earlier, run.learners, run.outcomes)
+  require earlier.all_distinct(past => past.learner)
+  claim promises.leaves_nobody_worse_off(earlier, run.learners, run.outcomes)
+
+  prove every row, learner in run.learners {
+    every rank, choice in learner.choices {
+      if run.outcomes[row].earlier is some(past) and past.class == choice {
+        run.outcomes[row].misses.size <= rank
+      }
+    }
+  }
+
+  prove every past in earlier {
+    every row, learner in run.learners {
+      if learner.name == past.learner { run.outcomes[row].earlier == past }
+    }
+  }
 }

@@ -4,19 +4,20 @@ part of reasons
 internal spec fn Miss.counts_seats(
   self,
   class: Class,
-  seats: [Seat],
+  shares: Shares,
   groups: [Text],
   ticket: Size,
 ) -> Bool {
+  seats = shares.seats
   @priority_group == class.priority.first_where(group => groups.has(group))
-    and @open_places == promises.unreserved(class)
-    and @open_places + @released_places == seats.count(seat => seat.reserve is none)
+    and @kept_places == shares.kept_places
+    and @open_places == shares.open_places
+    and @released_places == shares.released_places
     and @other_reserved_places == seats.count(seat => is_for_others(seat, class, groups))
-    and @open_places
-        + @released_places
+    and seats.count(seat => seat.reserve is none)
         + @own_reserves.sum(own => own.places)
         + @other_reserved_places
-      == class.capacity
+      == seats.size
     and @rivals.counts_seats(seats, none, Standing { tier: tier_of(class, groups), ticket })
     and @own_reserves.all_distinct(own => own.group)
     and every own in @own_reserves {
@@ -71,14 +72,15 @@ proof fn one_more_reserve(class: Class, seats: [Seat], groups: [Text], at: Int) 
       + if groups.has(class.reserves[at].group) { 0 } else { held_in(seats, at) }
 }
 
-proof fn all_reserves(class: Class, roll: Roll, groups: [Text]) {
-  require roll.belongs_to(class)
+proof fn all_reserves(class: Class, seats: [Seat], groups: [Text]) {
+  require every seat in seats {
+    if seat.reserve is some(at) { at < class.reserves.size }
+  }
 
   spec end = class.reserves.size
-  claim roll.seats.count(seat => is_reserved_below(seat, end))
-      + roll.seats.count(seat => seat.reserve is none)
-    == roll.seats.size
-  claim roll.seats.count(
-    seat => is_reserved_below(seat, end) and is_for_others(seat, class, groups)
-  ) == roll.seats.count(seat => is_for_others(seat, class, groups))
+  claim seats.count(seat => is_reserved_below(seat, end))
+      + seats.count(seat => seat.reserve is none)
+    == seats.size
+  claim seats.count(seat => is_reserved_below(seat, end) and is_for_others(seat, class, groups))
+    == seats.count(seat => is_for_others(seat, class, groups))
 }
