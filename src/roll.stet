@@ -279,6 +279,8 @@ fn Roll.admit(edit self, take applicant: Applicant) {
   spec joined = self
   loop {
     invariant has_same_holders(joined, self) and @cutoffs == joined.cutoffs
+
+    // The seeker has a general seat, and is the newcomer or someone weaker.
     invariant seeker < @seats.size and @seats[seeker].reserve is none
     invariant @standing(@seats.size - 1) <= @standing(seeker)
 
@@ -299,9 +301,6 @@ fn Roll.admit(edit self, take applicant: Applicant) {
   }
 
   proof stays_sealed(joined, self, seeker, @standing(seeker))
-  prove every ticket: Size { held_by(@seats, ticket) == held_by(joined.seats, ticket) } by {
-    same_holders_same_counts(joined, self, ticket)
-  }
 }
 
 // Keepers hold every general seat, so a member has to go, and their place stays released.
@@ -401,6 +400,7 @@ fn Roll.find_opening(self, seeker: Size) -> Search {
   var queue: List<Size> = [seeker], next: Size = 0
   spec var ranks = List.filled(@quotas.size, Size(0))
   while next < queue.size {
+    // The search starts from the seeker.
     invariant queue.size > 0 and queue[0] == seeker
     invariant every seat in queue { @may_move(seat, seeker) }
     invariant @are_movers(movers, seeker) and @are_all_closed(movers, seeker)

@@ -90,7 +90,6 @@ pub fn check_room(
 
   var keepers = Map<Text, Int>()
   for row, found in results {
-    invariant every _, count in keepers { 0 <= count <= row }
     invariant every class in classes {
       (keepers.get(class.name) else 0) == learners[..row].count(
         learner => promises.may_keep(learner, class, promises.result_of(learner, earlier))
@@ -133,7 +132,6 @@ pub fn lottery_order(
 
   var order = List.filled(taken, Size(0))
   for row, found in results {
-    invariant order.size == taken
     invariant every done in 0..row {
       if results[done] is some(past) { order[past.lottery_number - 1] == done }
     }
@@ -144,8 +142,6 @@ pub fn lottery_order(
   prove every ticket, row in order { row < names.size and number_in(results[row]) == ticket + 1 }
   late = lottery.draw(names, seed).filter(row => results[row] is none)
   prove late.all_distinct(row => row)
-  prove (order + late).all_distinct(row => row)
-  prove every row in 0..names.size { (order + late).has(row) }
   proof counting.lists_each_once(order + late, names.size)
   order + late
 }

@@ -134,9 +134,6 @@ pub proof fn no_leavers<T: Exact>(before: [T], after: [T], is_chosen: fn(T) -> B
 
   claim every at, value in before {
     if is_chosen(value) { is_chosen(after[at]) }
-  } by {
-    prove after[..at].count(is_chosen) <= before[..at].count(is_chosen)
-    prove after[at + 1..].count(is_chosen) <= before[at + 1..].count(is_chosen)
   }
 }
 
@@ -152,6 +149,4 @@ pub proof fn none_is_rarer<T: Exact>(before: [T], after: [T], is_chosen: fn(T) -
   no_more_chosen(before, after, value => is_chosen(value) and not identical(value, one))
   prove before.count(is_chosen)
     == before.count(value => is_chosen(value) and not identical(value, one)) + before.count_of(one)
-  prove after.count(is_chosen)
-    == after.count(value => is_chosen(value) and not identical(value, one)) + after.count_of(one)
 }

@@ -254,9 +254,6 @@ proof fn outcomes_show_shares(
   prove all.count(one => one.place is not none)
     == all.count(one => one.is_keeper)
       + all.count(one => not one.is_keeper and one.place is not none)
-  prove every seat in shares.seats {
-    (seat.reserve is none) == (place_of(seat, places) is some(:open | :released))
-  }
 
   prove shares.open_places + shares.released_places
     == shares.seats.count(seat => seat.reserve is none)
@@ -419,23 +416,12 @@ proof fn rivals_are_true(
     holder.won_place_in(group) == (seat.reserve == reserve)
       and holder.has_priority_over(refused, class) == (seat.holder.standing.tier < standing.tier)
       and refused.has_priority_over(holder, class) == (standing.tier < seat.holder.standing.tier)
-  } by {
-    standings_agree(class, all[row_of(seat, all)], refused)
   }
 
   prove every seat in seats {
     if seat.reserve == reserve { seat.holder.standing < standing }
   }
 
-  count_holders(
-    class,
-    seats,
-    places,
-    all,
-    false,
-    seat => seat.reserve == reserve,
-    one => one.won_place_in(group),
-  )
   count_holders(
     class,
     seats,
@@ -563,22 +549,9 @@ proof fn keeps_promises_in(run: Run, at: Int) {
   reasons_are_true(run, at)
 }
 
+// A learner only gets past a choice by missing it, and nobody misses their earlier class.
 proof fn keeps_earlier_places(run: Run, earlier: [EarlierResult]) {
   require run.is_complete(), promises.recalls(earlier, run.learners, run.outcomes)
   require earlier.all_distinct(past => past.learner)
   claim promises.leaves_nobody_worse_off(earlier, run.learners, run.outcomes)
-
-  prove every row, learner in run.learners {
-    every rank, choice in learner.choices {
-      if run.outcomes[row].earlier is some(past) and past.class == choice {
-        run.outcomes[row].misses.size <= rank
-      }
-    }
-  }
-
-  prove every past in earlier {
-    every row, learner in run.learners {
-      if learner.name == past.learner { run.outcomes[row].earlier == past }
-    }
-  }
 }

@@ -69,15 +69,9 @@ proof fn has_room_to_keep(
   }
 
   if enrollment.entrants[ticket].may_keep(class, at) {
-    prove every seat in seats { held_by(seats, seat.holder.standing.ticket) > 0 }
     keepers = seats
       .filter(seat => seat.holder.standing.is_keeper())
       .map(seat => seat.holder.standing.ticket)
-    prove every keeper in keepers {
-      keeper != ticket
-        and keeper < enrollment.entrants.size
-        and enrollment.entrants[keeper].may_keep(class, at)
-    }
 
     prove keepers.all_distinct(keeper => keeper)
     counting.counts_each(

@@ -64,9 +64,6 @@ pub proof fn room_is_only_needed_for_keepers(plan: [Text?], class: Class, all: [
   claim places_needed(plan, all, all.size) <= class.capacity
 
   fits_reserves(plan, class.reserves)
-  prove every end in 0..=all.size {
-    places_needed(plan, all, end) == plan[..end].count(planned => is_among(planned, class.reserves))
-  }
 }
 
 spec fn is_among(planned: Text?, reserves: [Reserve]) -> Bool {
@@ -79,9 +76,5 @@ proof fn fits_reserves(plan: [Text?], reserves: [Reserve]) {
   claim plan.count(planned => is_among(planned, reserves))
     <= reserves.sum(reserve => reserve.places)
 
-  if reserves.size > 0 {
-    fits_reserves(plan, reserves[1..])
-    prove plan.count(planned => is_among(planned, reserves))
-      <= plan.count(planned => is_among(planned, reserves[1..])) + plan.count_of(reserves[0].group)
-  }
+  if reserves.size > 0 { fits_reserves(plan, reserves[1..]) }
 }

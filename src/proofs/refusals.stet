@@ -167,7 +167,6 @@ proof fn outcomes_show_refusals(run: Run, at: Int) {
   fresh = run.rolls[at]
   outcomes_show_seats(run, at)
   totals_agree(class, fresh.seats, run.places, all)
-  prove shows_reseating(run.enrollment, class, roll, fresh, run.places, all)
   outcomes_show_cut(run.enrollment, class, roll, fresh, run.places, all, weakest_standing())
   prove every row, ticket in run.enrollment.tickets {
     every choice, miss in run.outcomes[row].misses {
@@ -204,8 +203,6 @@ proof fn cut_comes_first(class: Class, roll: Roll, all: [Candidate], refused: Ca
         and not is_spared(class, roll, own_standing(class, refused), group_used(one)) {
       one.comes_before(refused, class)
     }
-  } by {
-    standings_agree(class, one, refused)
   }
 }
 

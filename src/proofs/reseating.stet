@@ -93,11 +93,6 @@ proof fn does_no_better(
     if is_spared(roll, standing, reserve) { is_spared(roll, standing, own[at]) }
   }
 
-  prove every at in 0..roll.quotas.size {
-    own.count_of(Size(at)) == held_in(seats, at)
-      and theirs.count_of(Size(at)) == held_in(others, at)
-  }
-
   counting.no_more_chosen(own, theirs, reserve => is_refusing(roll, standing, reserve))
 }
 
@@ -121,11 +116,11 @@ proof fn reseating_keeps_cut(roll: Roll, queue: [Seat], fresh: Roll, standing: S
   does_no_better(fresh, fresh.seats, roll, queue, weakest)
   reserves_split(fresh, weakest, was)
   reserves_split(fresh, weakest, now)
+
+  // The fresh seating fills as many reserved places, so it can't fall short in either sort.
   prove was.count(reserve => reserve is not none) <= now.count(reserve => reserve is not none)
 
   does_no_better(roll, queue, fresh, fresh.seats, standing)
-  reserves_split(roll, standing, was)
-  reserves_split(roll, standing, now)
   counting.no_leavers(was, now, reserve => is_spared(roll, standing, reserve))
   prove every at, quota in roll.quotas {
     if roll.reserve_refuses(at, standing) { held_in(fresh.seats, at) == quota }

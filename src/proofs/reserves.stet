@@ -124,11 +124,8 @@ proof fn no_exchange_fills_as_many(
 
   used = all.map(one => group_used(one))
   standing = own_standing(class, all[stronger])
-  standings_agree(class, all[weaker], all[stronger])
   prove not all[weaker].comes_before(all[stronger], class)
   cut_comes_first(class, roll, all, all[stronger])
-  prove is_confined(class, roll, standing, all[stronger])
-    and is_spared(class, roll, standing, used[weaker])
   prove every row, planned in plan {
     if is_spared(class, roll, standing, planned) {
       not is_confined(class, roll, standing, all[row])

@@ -19,11 +19,6 @@ spec fn has_same_holders(before: Roll, after: Roll) -> Bool {
     and every at, seat in after.seats { seat.holder == before.seats[at].holder }
 }
 
-proof fn same_holders_same_counts(before: Roll, after: Roll, ticket: Int) {
-  require has_same_holders(before, after)
-  claim held_by(after.seats, ticket) == held_by(before.seats, ticket)
-}
-
 // A reserve is full, and none of its holders is weaker than the seeker.
 spec fn Roll.is_closed(self, reserve: Int, seeker: Int) -> Bool {
   0 <= reserve < @quotas.size

@@ -32,13 +32,4 @@ pub proof fn results_hold_first_numbers(
   claim hold_first_numbers(results, earlier.size)
 
   pigeonhole_in_range(earlier, past => past.lottery_number, 1, earlier.size + 1)
-  prove every past in earlier {
-    every row, learner in learners {
-      if learner.name == past.learner { results[row] == past }
-    }
-  }
-
-  prove every past in earlier {
-    any found in results { number_in(found) == past.lottery_number }
-  }
 }
