@@ -1,6 +1,6 @@
 # places
 
-A library that shares out the places in evening classes, and a small command that runs it on CSV files. Learners rank the classes that they'd like, and get at most one. Each class has a capacity, an order of priority groups, and places reserved for groups. Reserved places that no member takes are released to everyone. The result is stable, and each learner is told the reasons for theirs.
+A library that shares out the places in evening classes, and a small command that runs it on CSV files. Learners rank the classes that they'd like, and get at most one. Each class has a capacity, an order of priority groups, and places reserved for groups. Reserved places that no member takes are released to everyone. The result is stable, and each learner is told the reasons for theirs. Later rounds take in withdrawals and late applications, and nobody loses the place that they were given.
 
 ## The command
 Build it with `stet build src/places/main.stet -o tmp/places`. Give it a file of classes and a file of learners, like those in example/:
@@ -36,6 +36,22 @@ Semicolons separate the items in a cell. Priority groups go strongest first, and
 
 Without `--learner`, it explains everyone's result. Warnings go to standard error, and point out groups that may be misspelled. The exit code is 1 for a mistake in the data, 2 for a wrong command line or a file that can't be read, and 3 if the output couldn't be written. If a pipe is closed early, as by `| head`, it ends quietly with 141.
 
+### Later rounds
+Keep what `assign` printed, bring the two lists up to date, and give both commands `--after RESULTS`. A learner withdraws by staying in the list with no choices. One who isn't in RESULTS is a late applicant. Here Bob has withdrawn, and spring.csv holds the result above:
+
+    $ tmp/places assign example/classes.csv later.csv --seed summer --after spring.csv
+    places: warning: no learner is in the group "carers"
+    learner,lottery,class,choice,place,reserved for,was,change
+    Ann,2,Art,1,released,,Yoga,moved
+    Bob,1,,,,,Art,left
+    Cy,3,Yoga,1,open,,Art,moved
+    Dee,5,Art,1,open,,Art,
+    Zoë,4,Art,1,reserved,out of work,,placed
+
+`was` is the earlier class. `change` is `new` for a late applicant, and otherwise `placed`, `moved`, `left` or empty. That output is the next round's RESULTS. Write it to a new file, since the shell's `>` would empty the old one before it's read.
+
+Only the columns `learner`, `lottery` and `class` are read. Every learner and class in them has to be in the lists, spelled the same, and each class needs a place for everyone who may keep one. So use the latest file as it was printed, and not one that a spreadsheet has saved.
+
 ## The library
 `places.assign` returns each learner's class, their kind of place, and who has the places in each better choice. It fails with a `places.Problem` if the lists have a mistake. It reads and writes nothing. Add it to your project with `stet add DIR center/places`, where DIR is this folder:
 
@@ -46,9 +62,17 @@ fn main() {
   art = Class { name: "Art", capacity: 1, reserves: [Reserve { group: "carers", places: 1 }] }
   ann = Learner { name: "Ann", groups: ["carers"], choices: ["Art"] }
   bob = Learner { name: "Bob", choices: ["Art"] }
-  for outcome in places.assign([art], [ann, bob], "spring") { Console.print(places.explain(outcome)) }
+  first = places.assign([art], [ann, bob], "spring")
+  for outcome in first { Console.print(places.explain(outcome)) }
+
+  // In a later round, Cy applies too.
+  cy = Learner { name: "Cy", groups: ["carers"], choices: ["Art"] }
+  second = places.assign_after(places.results_of(first), [art], [ann, bob, cy], "summer")
+  Console.print(places.explain(second[2]))
 }
 ```
+
+`places.assign_after` runs a later round. It needs a `places.EarlierResult` for each learner of the last one, which is just their name, lottery number and class. Each of its outcomes has that as `earlier`, or none for a late applicant.
 
 `assign` can't tell a misspelled group from one with no members, so show the registrar what `places.stray_groups` finds, as the command does. places.stet has the whole interface.
 
@@ -59,6 +83,8 @@ fn main() {
 
 How highly a learner ranked a class doesn't affect their claim to it. Places are given out by deferred acceptance, so none is final until everyone has been considered. A learner in two reserved groups is moved from one reserve to the other if that lets another member in.
 
+In a later round, a learner who still lists their earlier class keeps it, unless they get one that they now rank higher. A kept place is never taken away, even a released one that a member now wants. The other places go first to those who let one more reserved place be filled, counting the keepers, and then to the rest. Everyone keeps their lottery number, and late applicants are drawn for the next ones. Kinds of place are worked out afresh, so a keeper's may change.
+
 ## What's proved
 These hold of what `places.assign` returns, for any lists and seed. src/promises.stet states them in terms of the lists and the outcomes alone, as a registrar would check them.
 - Valid lists always get a result, and lists with a mistake are always refused. NOTES.md lists the mistakes. A call always ends, and never panics.
@@ -67,19 +93,32 @@ These hold of what `places.assign` returns, for any lists and seed. src/promises
 - No class is overfilled, and nor are its open places or any reserve. Only a member is said to have a group's reserved place. A place is only called released if all the open ones are held, by stronger learners.
 - If a learner preferred a class to their result, that class is full, none of the places reserved for their groups was released, and each place there that they qualified for is held by someone with a stronger claim. That includes released places.
 - No way of moving learners between a class's reserves would fill more of them with members who have the class or would rather have had it. Nor could one of those who has no reserved place be given one, except by taking one from somebody stronger.
+- A learner only gets in ahead of a stronger one who preferred the class if exchanging the two would leave fewer reserved places filled.
 - There's a reason for each better choice that a learner missed. Its places add up to the capacity, and its numbers agree with everyone's outcomes. Each holder that it counts came first for the reason given: a higher priority, or an equal one and a lower lottery number.
+
+These hold of `places.assign_after`, for any earlier results as well.
+- Nobody who still lists their earlier class ends with a worse one, or none.
+- Everyone keeps their lottery number, and late applicants follow in the order of their hashes.
+- It refuses just the mistakes that NOTES.md lists, always ends, and never panics.
+- The other promises above hold too, apart from kept places:
+  - A keeper may have a place ahead of a stronger learner.
+  - A member may miss a class whose reserve for them isn't full, but only if every place there was kept or is a reserved one held by somebody stronger.
+  - The ways of moving learners between reserves are those that leave room for the keepers. A member who missed the class could only be given a reserved place by taking one from somebody stronger, or from a keeper.
+  - A reason counts the kept places, and its other numbers leave them out.
 
 The proofs start at the lists and stop at the outcomes, so they don't cover the files or the wording. They assume that memory doesn't run out, and that Stet's standard library, including its SHA-256, does what it says.
 
 ## What's only tested
-- That reordering the classes or the learners changes no outcome, and that reordering a class's reserves doesn't change who gets in.
+- That a later round with unchanged lists changes nobody's class. That it changes no lottery number is proved.
+- That reordering the classes, the learners or the earlier results changes no outcome, and that reordering a class's reserves doesn't change who gets in.
 - That nobody gains by giving a false ranking, or by hiding a group.
-- That where several results are stable, the learners get the one that they prefer. Thousands of random terms are compared with a slow model of deferred acceptance.
+- That where several results are stable, the learners get the one that they prefer. Thousands of random first, second and third rounds are compared with a slow model of deferred acceptance.
 - That a refusal names the right mistake, and the warnings about groups.
 - The words of an explanation, and that they carry the outcome's numbers.
-- Reading and writing the files, and the command's options and exit codes.
+- Carrying one round's outcomes to the next, by `places.results_of` or through RESULTS, including names that were altered for printing.
+- Reading and writing the files, the `was` and `change` columns, and the command's options and exit codes.
 - That a name can't add lines to what's printed, or send commands to a terminal.
 - That another project can add the library, and run the example above.
 
 ## Speed
-The time grows with the number of choices times the size of the classes, and with the number of reserves in a class. 200,000 learners with 10 choices each, among classes of 30, take 3 or 4 seconds. Two classes of 20,000, with 100,000 applicants, take a minute or two.
+The time grows with the number of choices times the size of the classes, and with the number of reserves in a class. 200,000 learners with 10 choices each, among classes of 30, take 3 or 4 seconds. Two classes of 20,000, with 100,000 applicants, take a minute or two. A later round takes about as long as a first.

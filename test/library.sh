@@ -22,4 +22,9 @@ Bob, lottery number 1
   Choice 1, Art, is full. You have no priority group there.
     1 reserved place went to members of groups that you aren't in.
 
+Cy, lottery number 3
+  You didn't get a place.
+  Choice 1, Art, is full. You have no priority group there.
+    1 place was kept by a learner who already had it.
+
 END

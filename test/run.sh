@@ -7,8 +7,8 @@ trap 'rm -rf "$work"' EXIT
 cp example/*.csv "$work"
 cd "$work"
 
-"$PROGRAM" assign classes.csv learners.csv --seed spring > out
-diff - out <<'END'
+"$PROGRAM" assign classes.csv learners.csv --seed spring > spring.csv
+diff - spring.csv <<'END'
 learner,lottery,class,choice,place,reserved for
 Ann,2,Yoga,2,open,
 Bob,1,Art,1,released,
@@ -23,4 +23,15 @@ Cy, lottery number 3
   You have a place in Art, your choice 2. It's reserved for the group "out of work".
   Choice 1, Yoga, is full. You have no priority group there.
     1 open place went to 1 learner with equal priority and a lower lottery number.
+END
+
+sed 's/^Bob,.*/Bob,,/' learners.csv > later.csv
+"$PROGRAM" assign classes.csv later.csv --seed summer --after spring.csv > out
+diff - out <<'END'
+learner,lottery,class,choice,place,reserved for,was,change
+Ann,2,Art,1,released,,Yoga,moved
+Bob,1,,,,,Art,left
+Cy,3,Yoga,1,open,,Art,moved
+Dee,5,Art,1,open,,Art,
+Zoë,4,Art,1,reserved,out of work,,placed
 END
