@@ -1,10 +1,10 @@
 # Notes
 
 ## Open questions
-- **Should a later round check that RESULTS is the latest, and whole?** It can't today, since nothing else records a round. Given an older round's file, or one that has lost the rows with the highest lottery numbers, it takes the missing learners for late applicants, and their places aren't kept. They show as `new` in the `change` column. Stopping that would need a record of the rounds, or a list of the late applicants.
+- **Should a learner lose a place that they already have, if they don't meet the class's condition in a later round?** That happens if the condition is added or changed, or if they leave the group. The ticket for `only for` says that a class admits only those who meet its condition, in later rounds too, but it doesn't mention rule 8, which says that nobody loses their place. Both can't hold, so rule 8 stands: they keep the place, with no warning. To take it away, the registrar removes the class from their choices. The other answers would be to take it away for them, or to refuse the round.
 
 ## Rules that must always hold
-A *keeper* is a learner who ends a later round in the class that they had before it, and theirs is a *kept* place.
+A *keeper* is a learner who ends a later round in the class that they had before it, and theirs is a *kept* place. A class's *condition* is its `only for` groups. A learner meets it by being in at least one of them, and everyone does if there are none. Rules 3 to 5 leave out a learner who missed a class and doesn't meet its condition.
 
 1. Nobody gets more than one class, or a class that they didn't ask for.
 2. No class is overfilled.
@@ -15,23 +15,29 @@ A *keeper* is a learner who ends a later round in the class that they had before
 7. Every learner is told their result, and the true reason for each better choice that they missed.
 8. In a later round, nobody who still lists their earlier class ends with a worse one, or none.
 9. A later round with unchanged lists changes nobody's class or lottery number, whatever its seed.
+10. A class admits only learners who meet its condition. The one exception is a keeper, because of rule 8.
+11. A learner is told that a class is only for others just when they missed it and don't meet its condition.
 
 ## Other rules
 - Reserved places fill before open ones. So a reserve is a guaranteed minimum: a member who would have won an open place anyway still uses a reserved one.
 - One lottery breaks the ties in all classes. It's drawn from a seed that the registrar gives.
 - A learner who qualifies for two reserves of a class uses one place, in whichever reserve lets the most reserved places go to members.
 - Priority groups aren't a condition of entry. Anyone may rank any class, and a learner in none of its priority groups comes after those who are in one.
+- A learner may list a class whose condition they don't meet. They go on to their next choice, and their choices keep their numbers. They have no claim on any of its places, even one that's empty or reserved for a group of theirs.
+- Meeting a condition gives no priority.
+- A missed choice whose condition the learner doesn't meet is explained in one line, whether or not the class is full or has any places. It gives the groups in the class's order.
+- For both warnings about groups, a class names the groups in its priorities, its reserves and its condition.
 - Names that differ only in case, by an invisible character or in how an accent is encoded are different learners, with no warning.
 - `assign`'s CSV only disarms formulas. It doesn't stop a spreadsheet from changing a name, such as the student number 007 into 7.
 - An explanation gives exact counts, even where they reveal that everyone in a class is in a reserved group.
 - Names of learners, classes and groups must match exactly, including their case. The command trims the spaces around them.
-- These are refused: a class or learner with no name or a repeated one, a choice that's unknown or repeated, a group that's repeated in one class's priorities or in its reserves, and reserves that add up to more than the capacity.
+- These are refused: a class or learner with no name or a repeated one, a choice that's unknown or repeated, a group that's repeated in one class's priorities, in its reserves or in its condition, and reserves that add up to more than the capacity.
 - A class may have no places, and a learner may make no choices. A reserved group needn't be a priority group.
 - A learner in several priority groups stands in the best of them.
 - Among those who have no reserved place, the strongest are said to have the open places, and the rest the released ones.
 - The order of a class's reserves never changes who gets in, but it can change which reserve a learner in two groups is said to use.
 - An explanation counts the learners who came first, and never names them.
-- The files are UTF-8, with commas between cells. Every column is required, even if it's empty. Headings may be in any order or case, and other columns and empty rows are ignored. A required heading can't be repeated, and a row that isn't empty needs a cell for each heading.
+- The files are UTF-8, with commas between cells. Every column but `only for` is required, even if it's empty. Headings may be in any order or case, and other columns and empty rows are ignored. So a misspelled `only for` heading leaves every class open to everyone. The heading of a column that's read can't be repeated, and a row that isn't empty needs a cell for each heading.
 - In the files, a name of a class or a group can't have a semicolon, and a reserved group's can't have `=`.
 - `assign` lists learners in the order given, and puts a `'` before a cell that a spreadsheet would run as a formula.
 - In both commands' results, a line break, another control character or a direction mark in a name is shown as U+FFFD. The lottery uses the name as it was given.
@@ -39,9 +45,11 @@ A *keeper* is a learner who ends a later round in the class that they had before
 ### Later rounds
 - Everyone in the earlier results keeps their lottery number, even after withdrawing. Late applicants take the next numbers, in the usual order under this round's seed.
 - A learner who drops their earlier class from their choices has no claim to keep it. One who only ranks it lower still has.
+- A learner who still lists their earlier class may keep it without meeting its condition, and is then a keeper like any other. Once they've left it, they need to meet the condition to get back in.
 - The places that aren't kept go first to those who let one more reserved place be filled by a member, counting the keepers and any moves between reserves, and then to the rest. Within each, priority and then lottery number decide.
 - Kinds of place are worked out afresh among those in the class, and keepers have no advantage in that. So a keeper's kind may change. Even with unchanged lists, a learner in two groups may be said to use their other reserve.
 - An explanation counts a full class's kept places first. Its other lines count only the places that weren't kept.
 - These are refused: a learner or class in the earlier results that isn't in the lists, a learner who's in them twice, lottery numbers that aren't 1 to their number of learners once each, and a class with fewer places than learners who may keep one. That counts those who would have moved to a better class.
 - A name in RESULTS finds the learner or class that `assign` would print that way, and is refused if there are two. It's also found without the `'` that disarms a formula.
+- A later round doesn't check that RESULTS is the latest, or whole. Given an older round's file, or one that has lost the rows with the highest lottery numbers, it takes the missing learners for late applicants, and their places aren't kept.
 - RESULTS may have headings and no rows. Then everyone is a late applicant.
