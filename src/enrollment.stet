@@ -10,6 +10,7 @@ pub data Class {
   capacity: Size,
   priority: List<Text> = [],     // Groups, strongest first. Learners in none of them come last.
   reserves: List<Reserve> = [],  // These places are part of the capacity.
+  only_for: List<Text> = [],     // A learner has to be in one of these groups, if there are any.
 }
 
 // Some of a class's places, on which the members of one group have first call.
@@ -29,6 +30,7 @@ pub type Problem =
   | repeated_learner(learner: Text)
   | repeated_priority(class: Text, group: Text)
   | repeated_reserve(class: Text, group: Text)
+  | repeated_condition(class: Text, group: Text)
   | too_many_reserved(class: Text)
   | unknown_choice(learner: Text, class: Text)
   | repeated_choice(learner: Text, class: Text)
@@ -48,6 +50,8 @@ pub Problem is Shown {
       :repeated_learner(learner) => "two learners are named \"{learner}\""
       :repeated_priority(class, group) => "\"{class}\" lists the priority group \"{group}\" twice"
       :repeated_reserve(class, group) => "\"{class}\" reserves places for \"{group}\" twice"
+      :repeated_condition(class, group) =>
+        "\"{class}\" lists the \"only for\" group \"{group}\" twice"
       :too_many_reserved(class) => "\"{class}\" reserves more places than it has"
       :unknown_choice(learner, class) => "\"{learner}\" chose \"{class}\", which isn't a class"
       :repeated_choice(learner, class) => "\"{learner}\" chose \"{class}\" twice"
@@ -73,6 +77,7 @@ pub fn stray_groups(classes: [Class], learners: [Learner]) -> StrayGroups {
   for class in classes {
     wanted.extend(class.priority)
     for reserve in class.reserves { _ = wanted.add(reserve.group) }
+    wanted.extend(class.only_for)
   }
 
   for learner in learners { held.extend(learner.groups) }
@@ -243,6 +248,7 @@ fn Class.check(self) {
     fail Problem.repeated_reserve(@name, group)
   }
 
+  if first_repeat(@only_for) is some(group) { fail Problem.repeated_condition(@name, group) }
   if @reserved_places() > @capacity { fail Problem.too_many_reserved(@name) }
 }
 

@@ -33,6 +33,8 @@ test "a mistake in a class is refused" {
     == `"Art" lists the priority group "a" twice`
   expect problem_with([art_reserving([("a", 1), ("a", 1)])])
     == `"Art" reserves places for "a" twice`
+  expect problem_with([Class { ..art, only_for: ["a", "b", "a"] }])
+    == `"Art" lists the "only for" group "a" twice`
   expect problem_with([art_reserving([("a", 1), ("b", 2)])])
     == `"Art" reserves more places than it has`
 }
@@ -58,4 +60,15 @@ test "a group that only one side names is found, once" {
   member = Learner { ..ann, groups: ["carer", "local", "carer"] }
   expect stray_groups([class], [member])
     == StrayGroups { without_members: ["new", "carers"], without_classes: ["carer"] }
+}
+
+test "a class names the groups in its condition too" {
+  class = Class { ..art, only_for: ["over 60", "local"] }
+  expect stray_groups([class], [Learner { ..ann, groups: ["local", "over 65"] }])
+    == StrayGroups { without_members: ["over 60"], without_classes: ["over 65"] }
+}
+
+test "a group in a condition may also have priority, and a reserve" {
+  class = Class { ..art_reserving([("a", 1)]), priority: ["a"], only_for: ["a"] }
+  expect problem_with([class], [ann]) == "none"
 }

@@ -20,6 +20,7 @@ pub spec fn is_valid_class(class: Class) -> Bool {
   not class.name.is_blank()
     and class.priority.all_distinct(group => group)
     and class.reserves.all_distinct(reserve => reserve.group)
+    and class.only_for.all_distinct(group => group)
     and class.reserves.sum(reserve => reserve.places) <= class.capacity
 }
 
