@@ -234,6 +234,11 @@ pub fn Enrollment.new(
   Enrollment { classes, entrants, tickets }
 }
 
+// A learner who is in these groups meets the class's condition, if it has one.
+internal fn Class.is_for(self, groups: [Text]) -> Bool {
+  @only_for.is_empty() or @only_for.any(group => groups.has(group))
+}
+
 // Returns how many places aren't reserved. The class must have passed the checks.
 internal fn Class.open_places(self) -> Size { Size(@capacity - @reserved_places()) }
 

@@ -38,6 +38,11 @@ fn kind_of(place: Place) -> Text {
 }
 
 fn standing_in(miss: Miss) -> Text {
+  if not miss.only_for.is_empty() {
+    groups = miss.only_for.map(group => "\"{group}\"").join(" or ")
+    return "is only for members of {groups}."
+  }
+
   others = miss.kept_places + miss.open_places + miss.released_places + miss.other_reserved_places
   if others == 0 and miss.own_reserves.is_empty() { return "has no places." }
   match miss.priority_group {

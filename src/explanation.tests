@@ -152,3 +152,17 @@ test "the words account for every place in each missed class" {
     }
   }
 }
+
+test "a class that's for others gets one line, whether it's full, empty or has no places" {
+  art = Class { name: "Art", capacity: each(0, 1, 5), priority: ["new"], only_for: ["b", "c", "a"] }
+  learners = [
+    Learner { name: "Ann", groups: ["new"], choices: ["Art", "Yoga"] },
+    Learner { name: "Bob", groups: ["a"], choices: each(["Art"], []) },
+  ]
+  outcomes = matcher.assign([art, Class { name: "Yoga", capacity: 1 }], learners, "spring")
+  expect explain(outcomes[0]).lines()[1..] == [
+    "  You have a place in Yoga, your choice 2. It's an open place.",
+    `  Choice 1, Art, is only for members of "b" or "c" or "a".`,
+  ]
+  expect not explain(outcomes[1]).contains("only for")
+}

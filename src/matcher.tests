@@ -2,7 +2,9 @@ import random
 import ./enrollment { Problem }
 import ./model
 import ./reasons { OwnReserve, Rivals }
-import ./samples { Term, later_terms, mixed_terms, random_term, repeated, some_of, spring_term }
+import ./samples {
+  Term, later_terms, mixed_terms, random_term, repeated, some_of, spring_term, summer_term,
+}
 
 fn outcomes_of(term: Term) -> List<Outcome> {
   assign(term.classes, term.learners, term.seed, term.earlier)
@@ -303,4 +305,17 @@ test "a later round with unchanged lists changes nobody's class or number" {
     again = repeated(term)
     expect results_of(outcomes_of(again)) == again.earlier
   }
+}
+
+test "a new condition takes nobody's place, but whoever gives theirs up can't come back" {
+  var term = summer_term()
+  term.classes[0].only_for = ["returning"]
+  expect results_of(outcomes_of(term)) == term.earlier
+
+  term.learners[1].choices = []
+  term = repeated(term)
+  term.learners[1].choices = ["Art"]
+  outcomes = outcomes_of(term)
+  expect outcomes.map(outcome => outcome.placement?.class) == ["Yoga", none, "Art", "Art", none]
+  expect outcomes[1].misses.map(miss => miss.only_for) == [["returning"]]
 }

@@ -76,6 +76,13 @@ fn Matching.apply(
   entrant = enrollment.entrants[ticket]
   class = try entrant.choices.get(@missed[ticket])
   is_keeper = entrant.had(enrollment.classes[class])
+
+  // Nobody loses the place that they were given, so a keeper needn't meet the condition.
+  if not is_keeper and not enrollment.classes[class].is_for(entrant.groups) {
+    @missed[ticket] += 1
+    return ticket
+  }
+
   applicant = Applicant(enrollment.classes[class], entrant.groups, ticket, is_keeper)
   proof has_room_to_keep(enrollment, self, started, ticket, enrollment.classes[class], class)
   loser = try @rolls[class].consider(applicant)

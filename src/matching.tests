@@ -64,3 +64,18 @@ test "a place isn't released if a member needs it as a later choice" {
   ]
   expect class_lists(classes, learners) == ["Cy", "Bob"]
 }
+
+test "a learner who doesn't meet a condition goes on, and leaves even their reserve empty" {
+  classes = [Class { ..art_for_carers, only_for: ["local"] }, Class { name: "Yoga", capacity: 5 }]
+  expect class_lists(classes, [learner("Ann", ["Art", "Yoga"], ["carer"])]) == ["", "Ann"]
+}
+
+test "any of a condition's groups will do, and none gives priority" {
+  classes = [Class { name: "Art", capacity: 1, only_for: ["local", "carer"] }]
+  learners = [
+    learner("Ann", ["Art"], ["carer"]),
+    learner("Bob", ["Art"]),
+    learner("Cy", ["Art"], ["local", "carer"]),
+  ]
+  expect class_lists(classes, learners) == ["Ann"]
+}

@@ -1,5 +1,6 @@
-// Why a learner missed a class: who has each kind of place there. It gives numbers and never names,
-// since the reasons are shown to the learner, and being in a group may be private.
+// Why a learner missed a class: it's only for others, or else who has each kind of place there. It
+// gives numbers and never names, since the reasons are shown to the learner, and being in a group
+// may be private.
 import ./enrollment { Class }
 import ./matching
 import ./promises
@@ -9,6 +10,10 @@ part proofs/reasons
 
 pub data Miss {
   class: Text,
+
+  // The groups that the class is only for, if the learner is in none of them. That's then the whole
+  // reason, and the fields below are empty or 0.
+  only_for: List<Text> = [],
   priority_group: Text?,  // The learner's best priority group in this class.
 
   // Places that stayed with those who had them before this round. The other numbers leave them out.
@@ -44,6 +49,8 @@ internal fn Miss.new(class: Class, shares: Shares, groups: [Text], ticket: Size)
 
   claim result.class == class.name and result.counts_seats(class, shares, groups, ticket)
 
+  if not class.is_for(groups) { return Miss.for_others(class) }
+
   applicant = Applicant(class, groups, ticket)
   var own_reserves = List<OwnReserve>(), other_reserved_places = 0
   for at, reserve in class.reserves {
@@ -77,6 +84,19 @@ internal fn Miss.new(class: Class, shares: Shares, groups: [Text], ticket: Size)
     released_places: shares.released_places,
     rivals: Rivals(shares.seats, none, applicant.standing),
     other_reserved_places,
+  }
+}
+
+fn Miss.for_others(class: Class) -> Miss {
+  Miss {
+    class: class.name,
+    only_for: class.only_for,
+    priority_group: none,
+    own_reserves: [],
+    open_places: 0,
+    released_places: 0,
+    rivals: Rivals { by_priority: 0, by_lottery: 0 },
+    other_reserved_places: 0,
   }
 }
 
