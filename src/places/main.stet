@@ -12,7 +12,7 @@ type Command =
   | explain(ExplainInputs)  // say why each learner got their result
 
 data Inputs {
-  classes: cli.File,   // CSV with the columns class, capacity, priority and reserved
+  classes: cli.File,   // CSV with the columns class, capacity, priority, reserved and [only for]
   learners: cli.File,  // CSV with the columns learner, groups and choices
   seed: Seed,          // any text, which decides the lottery
   after: cli.File?,    // what assign printed in the last round, to run a later one

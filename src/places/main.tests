@@ -374,3 +374,170 @@ test "an earlier name can't add a line or a control character to what's printed"
     expect message.starts_with(`places: "B`) and not message.trim_suffix("\n").contains(mark)
   })
 }
+
+// Returns the spring classes with the column `only for`.
+fn only_for(art: Str = "", yoga: Str = "") -> Text {
+  "class,capacity,priority,reserved,only for\n"
+    + "Art,3,returning,carers=1; out of work=1,{art}\nYoga,1,,,{yoga}\n"
+}
+
+fn first_round(
+  command: Str,
+  class_sheet: Str,
+  learner_sheet: Str = spring_learners,
+) -> CommandResult {
+  write_file("c.csv", class_sheet)
+  write_file("l.csv", learner_sheet)
+  run_command("{command} c.csv l.csv --seed spring")
+}
+
+fn first_results(rows: [Str]) -> Text {
+  "learner,lottery,class,choice,place,reserved for\n{rows.join("\n")}\n"
+}
+
+const no_carers = "places: warning: no learner is in the group \"carers\"\n"
+
+test "a better lottery number doesn't help with a condition" with scenarios {
+  sheet = only_for(yoga: "out of work")
+  with_tool(() => {
+    expect first_round("assign", sheet).stdout == first_results([
+      "Ann,2,,,,",
+      "Bob,1,Art,1,released,",
+      "Cy,3,Yoga,1,open,",
+      "Dee,5,Art,1,open,",
+      "Zoë,4,Art,1,reserved,out of work",
+    ])
+    expect first_round("explain --learner Ann", sheet).stdout.lines() == [
+      "Ann, lottery number 2",
+      "  You didn't get a place.",
+      "  Choice 1, Art, is full. You have no priority group there.",
+      "    1 open place and 1 released place went to 1 learner with higher priority and 1 learner "
+        + "with equal priority and a lower lottery number.",
+      "    1 reserved place went to members of groups that you aren't in.",
+      `  Choice 2, Yoga, is only for members of "out of work".`,
+    ]
+  })
+}
+
+test "a condition leaves seats empty, even a reserved one" with scenarios {
+  sheet = only_for(art: "returning")
+  with_tool(() => {
+    expect first_round("assign", sheet).stdout == first_results([
+      "Ann,2,,,,", "Bob,1,Yoga,2,open,", "Cy,3,,,,", "Dee,5,Art,1,open,", "Zoë,4,,,,",
+    ])
+    expect first_round("explain --learner Zoë", sheet).stdout.lines() == [
+      "Zoë, lottery number 4",
+      "  You didn't get a place.",
+      `  Choice 1, Art, is only for members of "returning".`,
+    ]
+  })
+}
+
+test "either group of a condition will do" with scenarios {
+  sheet = only_for(art: "returning; out of work")
+  with_tool(() => {
+    expect first_round("assign", sheet).stdout == first_results([
+      "Ann,2,,,,",
+      "Bob,1,Yoga,2,open,",
+      "Cy,3,Art,2,reserved,out of work",
+      "Dee,5,Art,1,open,",
+      "Zoë,4,Art,1,released,",
+    ])
+    expect first_round("explain --learner Bob", sheet).stdout.lines() == [
+      "Bob, lottery number 1",
+      "  You have a place in Yoga, your choice 2. It's an open place.",
+      `  Choice 1, Art, is only for members of "returning" or "out of work".`,
+    ]
+  })
+}
+
+test "a later round admits a learner who now meets the condition, and no other" with scenarios {
+  sheet = only_for(art: "returning")
+  with_tool(() => {
+    round = Round {
+      classes: sheet,
+      learners: spring_learners.replace("Zoë,out of work", "Zoë,out of work; returning")
+        + "Eve,carers,Art\n",
+      results: first_round("assign", sheet).stdout,
+    }
+
+    round.expect_rows([
+      "Ann,2,,,,,,",
+      "Bob,1,Yoga,2,open,,Yoga,",
+      "Cy,3,,,,,,",
+      "Dee,5,Art,1,open,,Art,",
+      "Zoë,4,Art,1,reserved,out of work,,placed",
+      "Eve,6,,,,,,new",
+    ])
+    round.expect_told("Eve", [
+      "Eve, lottery number 6",
+      "  You didn't get a place.",
+      `  Choice 1, Art, is only for members of "returning".`,
+    ])
+  })
+}
+
+test "a place is kept without meeting a new condition, until the class is dropped" with scenarios {
+  kept = Round { classes: only_for(art: "returning") }
+  dropped = Round { ..kept, learners: spring_learners.replace("Bob,,Art; Yoga", "Bob,,Yoga") }
+  with_tool(() => {
+    kept.expect_rows([
+      "Ann,2,Yoga,2,open,,Yoga,",
+      "Bob,1,Art,1,released,,Art,",
+      "Cy,3,Art,2,reserved,out of work,Art,",
+      "Dee,5,Art,1,open,,Art,",
+      "Zoë,4,,,,,,",
+    ])
+    dropped.expect_rows([
+      "Ann,2,Yoga,2,open,,Yoga,",
+      "Bob,1,,,,,Art,left",
+      "Cy,3,Art,2,reserved,out of work,Art,",
+      "Dee,5,Art,1,open,,Art,",
+      "Zoë,4,,,,,,",
+    ])
+  })
+}
+
+test "a condition's group gets a warning only while nobody is in it" with scenarios {
+  sheet = only_for(yoga: "over 60")
+  with_tool(() => {
+    expect first_round("assign", sheet) == CommandResult {
+      stdout: spring_results.replace("Ann,2,Yoga,2,open,", "Ann,2,,,,"),
+      stderr: no_carers + "places: warning: no learner is in the group \"over 60\"\n",
+    }
+
+    expect first_round("assign", sheet, spring_learners.replace("Ann,,", "Ann,over 60,"))
+      == CommandResult { stdout: spring_results, stderr: no_carers }
+  })
+}
+
+test "an empty column of conditions changes nothing" with scenarios {
+  command = each("assign", "explain")
+  with_tool(() => {
+    expect first_round("assign", only_for())
+      == CommandResult { stdout: spring_results, stderr: no_carers }
+    expect first_round(command, only_for()) == first_round(command, spring_classes)
+    expect Round { classes: only_for() }.run(command) == Round {}.run(command)
+  })
+}
+
+test "a condition's group or heading can't be repeated" with scenarios {
+  command = each("assign", "explain")
+  with_tool(() => {
+    expect first_round(command, only_for(art: "returning; returning"))
+      == refusal(1, `"Art" lists the "only for" group "returning" twice`)
+    expect first_round(command, only_for(",", ",").replace("only for", "only for,only for"))
+      == refusal(1, "c.csv: two columns have the same name, on line 1")
+  })
+}
+
+test "a condition's group can't add a line or a control character to what's printed"
+    with scenarios {
+  mark = each("\n", "\r", "\u{1b}", "\u{9b}", "\u{202e}")
+  with_tool(() => {
+    told = first_round("explain --learner Zoë", only_for(art: "\"a{mark}b\"")).stdout
+    expect told.ends_with(" is only for members of \"a\u{fffd}b\".\n")
+    message = first_round("assign", only_for(art: "\"a{mark}b;a{mark}b\"")).stderr
+    expect message.starts_with(`places: "Art"`) and not message.trim_suffix("\n").contains(mark)
+  })
+}

@@ -12,8 +12,10 @@ pub BadCell is Shown {
 
 pub fn read_classes(text: Str) -> List<Class> {
   var classes = List<Class>()
-  for (line, cells) in read_rows(text, ["class", "capacity", "priority", "reserved"]) {
-    [name, size, priority, reserved] = cells else panic("a row has a cell for each column")
+  rows = read_rows(text, ["class", "capacity", "priority", "reserved"], optional: ["only for"])
+  for (line, cells) in rows {
+    [name, size, priority, reserved, only_for] =
+      cells else panic("a row has a cell for each column")
 
     // Nobody could choose such a class, since a semicolon separates their choices.
     if name.has(';') {
@@ -29,7 +31,13 @@ pub fn read_classes(text: Str) -> List<Class> {
       reserves.push(read_reserve(item) else fail BadCell { line, message })
     }
 
-    classes.push(Class { name, capacity, priority: read_list(priority), reserves })
+    classes.push(Class {
+      name,
+      capacity,
+      priority: read_list(priority),
+      reserves,
+      only_for: read_list(only_for),
+    })
   }
 
   classes
@@ -84,20 +92,31 @@ fn PrintedNames.original(self, cell: Str, line: Int) -> Text {
   name
 }
 
-// Returns the number of each row's line, and its trimmed cells in these columns. This doesn't use
-// csv.named_reader, which refuses some empty rows, and a repeated heading on any other column.
-fn read_rows(text: Str, columns: [Str]) -> List<(Int, List<Text>)> {
+// Returns the number of each row's line, and its trimmed cells in the `required` columns and then
+// the `optional` ones, which read as empty if they're left out. This doesn't use csv.named_reader,
+// which refuses some empty rows, and a repeated heading on any other column.
+fn read_rows(text: Str, required: [Str], optional: [Str] = []) -> List<(Int, List<Text>)> {
   var reader = csv.reader(text, ','), rows = List<(Int, List<Text>)>()
   if not next_row(edit reader) { fail BadCell { line: 1, message: "there are no headings" } }
   headings = reader.row.map(heading => unicode.trim(heading).lower_ascii())
-  positions = columns.map(column => find_column(column, headings, reader.line))
+  var positions = List<Size?>()
+  for column in required {
+    positions.push(require_column(column, headings, reader.line))
+  }
+
+  for column in optional { positions.push(find_column(column, headings, reader.line)) }
 
   while next_row(edit reader) {
     if reader.row.size != headings.size {
       fail csv.ParseError { line: reader.line, kind: :wrong_cell_count }
     }
 
-    rows.push((reader.line, positions.map(at => copy unicode.trim(reader.row[at]))))
+    cells = positions.map(found => {
+      at = found else return Text()
+      copy unicode.trim(reader.row[at])
+    })
+
+    rows.push((reader.line, cells))
   }
 
   rows
@@ -112,13 +131,18 @@ fn next_row(edit reader: csv.Reader) -> Bool {
   false
 }
 
-// Every column is required, even if it's empty, so that a misspelled heading can't drop a reserve.
-fn find_column(column: Str, headings: [Text], line: Size) -> Size {
+// A column is required even if it's empty, so that a misspelled heading can't drop a reserve.
+fn require_column(column: Str, headings: [Text], line: Size) -> Size {
+  find_column(column, headings, line)
+    else fail BadCell { line, message: "there's no column named \"{column}\"" }
+}
+
+fn find_column(column: Str, headings: [Text], line: Size) -> Size? {
   if headings.count(heading => heading == column) > 1 {
     fail csv.ParseError { line, kind: :duplicate_column }
   }
 
-  headings.find(column) else fail BadCell { line, message: "there's no column named \"{column}\"" }
+  headings.find(column)
 }
 
 fn read_list(cell: Str) -> List<Text> {

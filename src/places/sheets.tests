@@ -233,3 +233,16 @@ test "a lottery number must be a whole number" {
   expect results_error("Ann,{each("", "-1", "1.0", "one", "99999999999999999999")},\n")
     == `line 2: the lottery number of "Ann" must be a whole number, 1 or more`
 }
+
+test "a condition is read like the other columns" (seed: Int) {
+  var rng = random.new(seed)
+  rows: List<List<Text>> = [
+    ["class", "capacity", "priority", "reserved", each("only for", " Only For ")],
+    ["Art", "1", "", "", " over 60 ;; a=b;"],
+    ["Yoga", "1", "", "", each("", " ; ")],
+  ]
+  expect read_classes(cluttered(rows, edit rng)) == [
+    Class { name: "Art", capacity: 1, only_for: ["over 60", "a=b"] },
+    Class { name: "Yoga", capacity: 1 },
+  ]
+}
