@@ -125,7 +125,7 @@ test "kept places come first, and the other lines leave them out" {
 fn sum_of_numbers(text: Str) -> Int { text.words().filter_map(word => word.to_int()).sum() }
 
 // A group's name is in quotes, so a number in it isn't a word of its own.
-test "the words account for every place in each missed class" {
+test "the words account for every place in each missed class, unless it's for others" {
   for term in mixed_terms(300) + later_terms(mixed_terms(100)) {
     for outcome in matcher.assign(term.classes, term.learners, term.seed, term.earlier) {
       parts = explain(outcome).split_text("\n  Choice ").list()[1..]
@@ -134,6 +134,12 @@ test "the words account for every place in each missed class" {
         class =
           term.classes.first_where(class => class.name == miss.class) else panic("it was chosen")
         lines = parts[at].lines()
+        if not miss.only_for.is_empty() {
+          groups = class.only_for.join(`" or "`)
+          expect lines == ["{at + 1}, {class.name}, is only for members of \"{groups}\"."]
+          continue
+        }
+
         verdict = if class.capacity == 0 { "has no places." } else { "is full." }
         expect lines[0].starts_with("{at + 1}, {class.name}, {verdict}")
 

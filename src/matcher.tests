@@ -3,7 +3,8 @@ import ./enrollment { Problem }
 import ./model
 import ./reasons { OwnReserve, Rivals }
 import ./samples {
-  Term, later_terms, mixed_terms, random_term, repeated, some_of, spring_term, summer_term,
+  Term, later_terms, mixed_terms, plus_conditions, random_term, repeated, some_of, spring_term,
+  summer_term,
 }
 
 fn outcomes_of(term: Term) -> List<Outcome> {
@@ -54,6 +55,15 @@ fn holders_of(class: Class, term: Term, outcomes: [Outcome]) -> List<Holder> {
 fn preferred_choices(learner: Learner, outcome: Outcome) -> List<Text> {
   placement = outcome.placement else return learner.choices
   learner.choices[..placement.choice - 1]
+}
+
+fn meets_condition(learner: Learner, class: Class) -> Bool {
+  class.only_for.is_empty() or learner.groups.any(group => class.only_for.has(group))
+}
+
+// They'd rather have had the class than their result, and it's for them.
+fn has_claim(learner: Learner, outcome: Outcome, class: Class) -> Bool {
+  preferred_choices(learner, outcome).has(class.name) and meets_condition(learner, class)
 }
 
 fn tier_of(learner: Learner, class: Class) -> Int {
@@ -112,7 +122,7 @@ test "the outcomes are stable, and nothing is overfilled" {
       for row, learner in term.learners {
         outcome = outcomes[row]
         if outcome.placement is some(got) { expect learner.choices[got.choice - 1] == got.class }
-        if preferred_choices(learner, outcome).has(class.name) {
+        if has_claim(learner, outcome, class) {
           expect_fairly_refused(learner, outcome.lottery_number, class, holders)
         }
       }
@@ -129,6 +139,19 @@ fn rivals_among(holders: [Holder], learner: Learner, class: Class) -> Rivals {
 }
 
 fn expected_miss(learner: Learner, class: Class, everyone: [Holder]) -> Miss {
+  if not meets_condition(learner, class) {
+    return Miss {
+      class: class.name,
+      only_for: class.only_for,
+      priority_group: none,
+      own_reserves: [],
+      open_places: 0,
+      released_places: 0,
+      rivals: Rivals { by_priority: 0, by_lottery: 0 },
+      other_reserved_places: 0,
+    }
+  }
+
   holders = everyone.filter(holder => not holder.is_keeper)
   own = class.reserves.filter(reserve => {
     learner.groups.has(reserve.group)
@@ -202,7 +225,9 @@ fn expect_as_modeled(term: Term) {
 }
 
 test "the outcomes match a plain model's" {
-  for seed in 0..2000 { expect_as_modeled(random_term(seed)) }
+  for term in plus_conditions(List.filled_by(2000, seed => random_term(seed))) {
+    expect_as_modeled(term)
+  }
 }
 
 test "a later round's outcomes match the model's" {
@@ -252,9 +277,7 @@ test "reserved places go to the strongest members who can be fitted in" {
       got = outcomes.map(outcome => outcome.placement?.class == class.name)
       queue = List
         .filled_by(outcomes.size, row => row)
-        .filter(
-          row => got[row] or preferred_choices(term.learners[row], outcomes[row]).has(class.name)
-        )
+        .filter(row => got[row] or has_claim(term.learners[row], outcomes[row], class))
         .sorted_by(row => (tier_of(term.learners[row], class), outcomes[row].lottery_number))
       expect queue.map(row => got[row] and outcomes[row].placement?.place is some(:reserved(_)))
         == first_who_fit(class, queue.map(row => term.learners[row]))
@@ -270,7 +293,7 @@ fn disappointment(outcome: Outcome, true_choices: [Text]) -> Int {
 
 test "nobody gains by giving a false ranking, or by hiding a group" {
   firsts = List.filled_by(300, seed => random_term(seed))
-  for seed, term in firsts + later_terms(firsts[..75]) {
+  for seed, term in plus_conditions(firsts) + later_terms(firsts[..75]) {
     honest = outcomes_of(term)
     var rng = random.new(seed)
     for row, learner in term.learners {
@@ -318,4 +341,28 @@ test "a new condition takes nobody's place, but whoever gives theirs up can't co
   outcomes = outcomes_of(term)
   expect outcomes.map(outcome => outcome.placement?.class) == ["Yoga", none, "Art", "Art", none]
   expect outcomes[1].misses.map(miss => miss.only_for) == [["returning"]]
+}
+
+// This is what the registrar used to do by hand.
+test "a condition gives the places that striking out those choices would, and no others" {
+  for term in mixed_terms(1000) + later_terms(mixed_terms(200)) {
+    if term.classes.all(class => class.only_for.is_empty()) { continue }
+    var by_hand = copy term
+    for edit class in by_hand.classes {
+      for edit learner in by_hand.learners {
+        if not meets_condition(learner, class) and earlier_class(term, learner) != class.name {
+          learner.choices.retain(choice => choice != class.name)
+        }
+      }
+
+      class.only_for = []
+    }
+
+    expected = outcomes_of(by_hand)
+    for row, outcome in outcomes_of(term) {
+      expect outcome.placement?.class == expected[row].placement?.class
+      expect outcome.placement?.place == expected[row].placement?.place
+      expect outcome.misses.filter(miss => miss.only_for.is_empty()) == expected[row].misses
+    }
+  }
 }

@@ -13,7 +13,9 @@ pub fn assign(classes: [Class], learners: [Learner], had: [Text?]) -> List<Seate
     var seated = List<Seated?>.filled(learners.size, none)
     for class in classes {
       everyone = List.filled_by(learners.size, at => at)
-      applying = everyone.filter(at => lists[at].first() == class.name)
+      applying = everyone
+        .filter(at => lists[at].first() == class.name)
+        .filter(at => had[at] == class.name or meets_condition(learners[at], class))
       queue = applying.sorted_by(at => (tier(learners[at], class), at))
       is_in = let_in(class, queue.map(at => learners[at]), queue.map(at => had[at] == class.name))
       holders = queue.filter(at => queue.find(at) is some(place) and is_in[place])
@@ -32,6 +34,10 @@ pub fn assign(classes: [Class], learners: [Learner], had: [Text?]) -> List<Seate
 
     if is_settled { return seated }
   }
+}
+
+fn meets_condition(learner: Learner, class: Class) -> Bool {
+  class.only_for.is_empty() or Set.of(class.only_for).has_any(Set.of(learner.groups))
 }
 
 fn tier(learner: Learner, class: Class) -> Int {

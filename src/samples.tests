@@ -107,10 +107,27 @@ fn tangled_term(seed: Int) -> Term {
   Term { classes, learners, seed: "{seed}" }
 }
 
-// Returns `count` small terms, and a tenth as many tangled ones.
+// Returns `count` small terms and a tenth as many tangled ones, and then some with conditions.
 pub fn mixed_terms(count: Size) -> List<Term> {
-  List.filled_by(count, seed => random_term(seed))
-    + List.filled_by(count / 10, seed => tangled_term(seed))
+  plus_conditions(
+    List.filled_by(count, seed => random_term(seed))
+      + List.filled_by(count / 10, seed => tangled_term(seed))
+  )
+}
+
+// Returns these terms, and then about a quarter of them again, with new conditions on their
+// classes. In a later round, some of those who had a place won't meet its condition.
+pub fn plus_conditions(terms: [Term]) -> List<Term> {
+  var rng = random.new(1), all = copy terms
+  for term in terms {
+    if rng.below(4) > 0 { continue }
+    groups = Set.of(term.learners.flat_map(learner => learner.groups)).keys() + ["nobody's"]
+    var limited = copy term
+    for edit class in limited.classes { class.only_for = some_of(groups, edit rng).first_items(3) }
+    all.push(limited)
+  }
+
+  all
 }
 
 // Returns the round after this one, with the same lists and another seed.
@@ -161,7 +178,8 @@ fn changed(term: Term, edit rng: random.Rng) -> Term {
   next
 }
 
-// Returns a second and a third round for each of these first ones.
+// Returns a second and a third round for each of these first ones, and some whose conditions have
+// just changed.
 pub fn later_terms(firsts: [Term]) -> List<Term> {
   var rng = random.new(0), terms = List<Term>()
   for first in firsts {
@@ -169,7 +187,7 @@ pub fn later_terms(firsts: [Term]) -> List<Term> {
     terms += [second, changed(second, edit rng)]
   }
 
-  terms
+  plus_conditions(terms)
 }
 
 // Returns some of the names, in a random order.

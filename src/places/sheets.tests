@@ -20,11 +20,13 @@ test "classes are read with their priority groups and reserves" {
 
 test "a term reads back as it was written, with every list in its order" {
   for term in mixed_terms(200) {
-    var classes = copy class_header, learners = "learner,groups,choices\n"
+    var classes = class_header.replace("\n", ",only for\n"), learners = "learner,groups,choices\n"
     for class in term.classes {
       priority = class.priority.join("; ")
       reserved = class.reserves.map(reserve => "{reserve.group}={reserve.places}").join("; ")
-      classes.add(" {class.name} , {class.capacity} ,{priority},{reserved}\n")
+      classes.add(
+        " {class.name} , {class.capacity} ,{priority},{reserved},{class.only_for.join("; ")}\n"
+      )
     }
 
     for learner in term.learners {
