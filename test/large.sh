@@ -49,3 +49,20 @@ test "$(cut -d, -f1-3 second | cksum)" = "$(cut -d, -f1-3 third | cksum)"
 
 "$PROGRAM" explain classes.csv later.csv --seed later --after first > out
 test "$(grep -c "Before this round" out)" -eq "$(grep -c -e ',moved$' -e ',left$' second)"
+
+# Every third class becomes only for two groups. Nobody else gets in, unless they're keeping a place.
+awk 'NR == 1 { print $0 ",only for" } NR > 1 { print $0 (NR % 3 == 2 ? ",g0;g1" : ",") }' \
+  classes.csv > limited.csv
+
+# Prints the rows of those who have such a class, and are in neither group.
+outsiders() {
+  paste -d, "$1" "$2" | awk -F, 'NR > 1 && $6 != "" && substr($6, 2) % 3 == 0 && $2 !~ /g[01]/'
+}
+
+"$PROGRAM" assign limited.csv learners.csv --seed large > limited
+test "$(awk -F, 'NR > 1 && $3 != ""' limited | wc -l)" -eq 60000
+test -z "$(outsiders learners.csv limited)"
+
+"$PROGRAM" assign limited.csv later.csv --seed later --after first > limited
+test -n "$(outsiders later.csv limited)"
+test -z "$(outsiders later.csv limited | awk -F, '$6 != $10')"
