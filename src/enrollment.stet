@@ -236,6 +236,8 @@ pub fn Enrollment.new(
 
 // A learner who is in these groups meets the class's condition, if it has one.
 internal fn Class.is_for(self, groups: [Text]) -> Bool {
+  claim result == promises.meets_condition(groups, self)
+
   @only_for.is_empty() or @only_for.any(group => groups.has(group))
 }
 

@@ -25,7 +25,8 @@ pub spec fn is_within_limits(enrollment: Enrollment, class: Class, seats: [Seat]
     }
 }
 
-// This has to hold of every class that a learner preferred to their result.
+// This has to hold of every class that a learner preferred to their result, if they meet its
+// condition.
 pub spec fn is_fairly_refused(
   enrollment: Enrollment,
   class: Class,

@@ -123,7 +123,7 @@ fn outcome_of(
     }
   }
 
-  claim result.lottery_number == ticket + 1 and result.counts_seats(enrollment, shares, ticket)
+  claim result.lottery_number == ticket + 1 and result.explains_misses(enrollment, shares, ticket)
   claim result.earlier == enrollment.entrants[ticket].earlier
   claim if result.placement is some(got) { place == got.place }
   claim every learner: Learner {

@@ -5,7 +5,7 @@
 // refuses.
 import ./enrollment { Class, Enrollment }
 import ./fairness
-import ./promises { was_in }
+import ./promises { meets_condition, was_in }
 import ./proofs/counting
 import ./roll { Applicant, Roll, Seat, Standing, held_by, held_in, tier_of }
 
@@ -30,7 +30,12 @@ pub fn run(enrollment: Enrollment) -> Matching {
 
   claim every ticket, entrant in enrollment.entrants {
     every at in entrant.choices[..result.missed[ticket]] {
-      fairness.is_fairly_refused(enrollment, enrollment.classes[at], result.rolls[at].seats, ticket)
+      class = enrollment.classes[at]
+      if meets_condition(entrant.groups, class) {
+        fairness.is_fairly_refused(enrollment, class, result.rolls[at].seats, ticket)
+      } else {
+        not was_in(class, entrant.earlier)
+      }
     }
   }
 

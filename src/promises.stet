@@ -32,6 +32,10 @@ pub spec fn is_valid_learner(learner: Learner, classes: [Class]) -> Bool {
     }
 }
 
+pub spec fn meets_condition(groups: [Text], class: Class) -> Bool {
+  class.only_for.is_empty() or any group in class.only_for { groups.has(group) }
+}
+
 // The earlier results have none of the mistakes that NOTES.md says a later round refuses.
 pub spec fn can_follow(earlier: [EarlierResult], classes: [Class], learners: [Learner]) -> Bool {
   are_results_of(earlier, classes, learners) and every class in classes {
@@ -135,7 +139,7 @@ pub spec data Candidate {
   groups: List<Text>,
   lottery_number: Int,
   place: Place?,            // Their kind of place, if they're in this class.
-  missed: Bool,             // They'd rather have had this class than their result.
+  missed: Bool,             // They'd rather have had this class, and meet its condition.
   is_keeper: Bool = false,  // They're in this class, and were before this round.
 }
 
@@ -154,7 +158,8 @@ pub spec fn candidate(class: Class, learner: Learner, outcome: Outcome) -> Candi
     } else {
       none
     },
-    missed: any miss in outcome.misses { miss.class == class.name },
+    missed: meets_condition(learner.groups, class)
+      and any miss in outcome.misses { miss.class == class.name },
     is_keeper: was_in(class, outcome.earlier)
       and outcome.placement is some(got)
       and got.class == class.name,
@@ -165,6 +170,7 @@ pub spec fn candidate(class: Class, learner: Learner, outcome: Outcome) -> Candi
 pub spec fn are_kept_in(class: Class, learners: [Learner], outcomes: [Outcome]) -> Bool {
   all = candidates(class, learners, outcomes)
   keeps_limits(class, all)
+    and keeps_condition(class, all)
     and releases_last(class, all)
     and is_stable(class, all)
     and fills_most_reserved_places(class, all)
@@ -185,6 +191,13 @@ pub spec fn keeps_limits(class: Class, all: [Candidate]) -> Bool {
         one.groups.has(group) and any reserve in class.reserves { reserve.group == group }
       }
     }
+}
+
+// Whoever has a place meets the class's condition, unless they've kept it from the last round.
+pub spec fn keeps_condition(class: Class, all: [Candidate]) -> Bool {
+  every one in all {
+    if one.place is not none { meets_condition(one.groups, class) or one.is_keeper }
+  }
 }
 
 // A place is only called released if the open ones are all held, and by stronger learners.
@@ -319,18 +332,32 @@ pub spec fn is_exchange(
 }
 
 // Each reason that a learner is given for missing this class agrees with everyone's outcomes.
+// They're told that it's only for others just if they don't meet its condition.
 pub spec fn gives_true_reasons(class: Class, all: [Candidate], outcomes: [Outcome]) -> Bool {
   all.size == outcomes.size and every row, outcome in outcomes {
     every miss in outcome.misses {
       if miss.class == class.name {
-        is_true_reason(miss, all[row], class, all) and accounts_for_every_place(miss, class)
+        if meets_condition(all[row].groups, class) {
+          is_true_reason(miss, all[row], class, all) and accounts_for_every_place(miss, class)
+        } else {
+          gives_only_condition(miss, class)
+        }
       }
     }
   }
 }
 
+pub spec fn gives_only_condition(miss: Miss, class: Class) -> Bool {
+  miss.only_for == class.only_for
+    and miss.priority_group is none
+    and miss.own_reserves.is_empty()
+    and miss.kept_places == miss.open_places == miss.released_places == 0
+    and miss.other_reserved_places == miss.rivals.by_priority == miss.rivals.by_lottery == 0
+}
+
 pub spec fn is_true_reason(miss: Miss, refused: Candidate, class: Class, all: [Candidate]) -> Bool {
-  miss.priority_group == class.priority.first_where(group => refused.groups.has(group))
+  miss.only_for.is_empty()
+    and miss.priority_group == class.priority.first_where(group => refused.groups.has(group))
     and miss.kept_places == all.count(one => one.is_keeper)
     and miss.open_places == all.count(one => not one.is_keeper and one.place is some(:open))
     and miss.released_places == all.count(one => not one.is_keeper and one.place is some(:released))

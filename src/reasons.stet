@@ -47,7 +47,7 @@ internal fn Miss.new(class: Class, shares: Shares, groups: [Text], ticket: Size)
     if seat.reserve is some(at) { at < class.reserves.size }
   }
 
-  claim result.class == class.name and result.counts_seats(class, shares, groups, ticket)
+  claim result.class == class.name and result.explains(class, shares, groups, ticket)
 
   if not class.is_for(groups) { return Miss.for_others(class) }
 

@@ -100,13 +100,18 @@ spec fn are_shares_of(
       == shares.seats.count(seat => place_of(seat, places) is some(:released))
 }
 
-// Each miss counts the seats of its class.
-spec fn Outcome.counts_seats(self, enrollment: Enrollment, shares: [Shares], ticket: Size) -> Bool {
+// Each miss counts the seats of its class, or else gives its condition.
+spec fn Outcome.explains_misses(
+  self,
+  enrollment: Enrollment,
+  shares: [Shares],
+  ticket: Size,
+) -> Bool {
   ticket < enrollment.entrants.size and every choice, miss in @misses {
     entrant = enrollment.entrants[ticket]
     entrant.choices.get(choice) is some(at)
       and at < enrollment.classes.size == shares.size
-      and miss.counts_seats(enrollment.classes[at], shares[at], entrant.groups, ticket)
+      and miss.explains(enrollment.classes[at], shares[at], entrant.groups, ticket)
   }
 }
 
@@ -144,7 +149,7 @@ spec fn Run.is_complete(self) -> Bool {
         and @enrollment.entrants[ticket].stands_for(@learners[row], classes)
         and @outcomes[row].reports(@learners[row], @matched.missed[ticket])
         and @outcomes[row].lottery_number == ticket + 1
-        and @outcomes[row].counts_seats(@enrollment, @shares, ticket)
+        and @outcomes[row].explains_misses(@enrollment, @shares, ticket)
         and @outcomes[row].earlier == @enrollment.entrants[ticket].earlier
         and if @outcomes[row].placement is some(got) { @places[ticket] == got.place }
     }
@@ -499,7 +504,7 @@ proof fn reasons_are_true(run: Run, at: Int) {
 
   prove every row, ticket in run.enrollment.tickets {
     every choice, miss in run.outcomes[row].misses {
-      if miss.class == class.name {
+      if miss.class == class.name and promises.meets_condition(all[row].groups, class) {
         promises.is_true_reason(miss, all[row], class, all)
           and promises.accounts_for_every_place(miss, class)
       }

@@ -1,7 +1,8 @@
 // What stays true while the matching runs, and why that makes its result fair.
 part of matching
 
-// Every roll belongs to its class, and every choice that a learner missed still refuses them.
+// Every roll belongs to its class, and every choice that a learner missed still refuses them, or
+// is only for others.
 pub spec fn Matching.is_sound(self, enrollment: Enrollment) -> Bool {
   @rolls.size == enrollment.classes.size
     and @missed.size == enrollment.entrants.size
@@ -11,7 +12,9 @@ pub spec fn Matching.is_sound(self, enrollment: Enrollment) -> Bool {
         at = entrant.choices[choice]
         at < @rolls.size
           and not was_in(enrollment.classes[at], entrant.earlier)
-          and refuses(enrollment.classes[at], @rolls[at], entrant.groups, ticket)
+          and if meets_condition(entrant.groups, enrollment.classes[at]) {
+            refuses(enrollment.classes[at], @rolls[at], entrant.groups, ticket)
+          }
       }
     }
 }
@@ -39,6 +42,7 @@ spec fn is_application(enrollment: Enrollment, class: Class, applicant: Applican
   ticket = applicant.standing.ticket
   enrollment.entrants.get(ticket) is some(entrant)
     and applicant.is_from(class, entrant.groups, was_in(class, entrant.earlier))
+    and (meets_condition(entrant.groups, class) or was_in(class, entrant.earlier))
 }
 
 pub spec fn refuses(class: Class, roll: Roll, groups: [Text], ticket: Size) -> Bool {
@@ -90,12 +94,10 @@ proof fn sound_is_fair(enrollment: Enrollment, matched: Matching) {
 
   claim every ticket, entrant in enrollment.entrants {
     every at in entrant.choices[..matched.missed[ticket]] {
-      fairness.is_fairly_refused(
-        enrollment,
-        enrollment.classes[at],
-        matched.rolls[at].seats,
-        ticket,
-      )
+      class = enrollment.classes[at]
+      if meets_condition(entrant.groups, class) {
+        fairness.is_fairly_refused(enrollment, class, matched.rolls[at].seats, ticket)
+      }
     }
   }
 }

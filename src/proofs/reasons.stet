@@ -1,6 +1,20 @@
 // What the numbers in a Miss say about the seats of its class.
 part of reasons
 
+internal spec fn Miss.explains(
+  self,
+  class: Class,
+  shares: Shares,
+  groups: [Text],
+  ticket: Size,
+) -> Bool {
+  if promises.meets_condition(groups, class) {
+    @counts_seats(class, shares, groups, ticket)
+  } else {
+    promises.gives_only_condition(self, class)
+  }
+}
+
 internal spec fn Miss.counts_seats(
   self,
   class: Class,
@@ -9,7 +23,8 @@ internal spec fn Miss.counts_seats(
   ticket: Size,
 ) -> Bool {
   seats = shares.seats
-  @priority_group == class.priority.first_where(group => groups.has(group))
+  @only_for.is_empty()
+    and @priority_group == class.priority.first_where(group => groups.has(group))
     and @kept_places == shares.kept_places
     and @open_places == shares.open_places
     and @released_places == shares.released_places
