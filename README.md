@@ -1,6 +1,6 @@
 # places
 
-A library that shares out the places in evening classes, and a small command that runs it on CSV files. Learners rank the classes that they'd like, and get at most one. Each class has a capacity, an order of priority groups, and places reserved for groups. Reserved places that no member takes are released to everyone. The result is stable, and each learner is told the reasons for theirs. Later rounds take in withdrawals and late applications, and nobody loses the place that they were given.
+A library that shares out the places in evening classes, and a small command that runs it on CSV files. Learners rank the classes that they'd like, and get at most one. Each class has a capacity, an order of priority groups, and places reserved for groups, and it may be only for certain groups. Reserved places that no member takes are released to everyone. The result is stable, and each learner is told the reasons for theirs. Later rounds take in withdrawals and late applications, and nobody loses the place that they were given.
 
 ## The command
 Build it with `stet build src/places/main.stet -o tmp/places`. Give it a file of classes and a file of learners, like those in example/:
@@ -35,6 +35,23 @@ Semicolons separate the items in a cell. Priority groups go strongest first, and
         1 open place went to 1 learner with equal priority and a lower lottery number.
 
 Without `--learner`, it explains everyone's result. Warnings go to standard error, and point out groups that may be misspelled. The exit code is 1 for a mistake in the data, 2 for a wrong command line or a file that can't be read, and 3 if the output couldn't be written. If a pipe is closed early, as by `| head`, it ends quietly with 141.
+
+### Classes that are only for certain groups
+The classes may have one more column, `only for`. A class with groups there admits only learners who are in at least one of them, and one with an empty cell is for everyone. Here limited.csv has:
+
+    class,capacity,priority,reserved,only for
+    Art,3,returning,carers=1; out of work=1,returning; out of work
+    Yoga,1,,,
+
+    $ tmp/places explain limited.csv example/learners.csv --seed spring --learner Bob
+    places: warning: no learner is in the group "carers"
+    Bob, lottery number 1
+      You have a place in Yoga, your choice 2. It's an open place.
+      Choice 1, Art, is only for members of "returning" or "out of work".
+
+Anyone may still list such a class. Those who don't meet its condition go on to their next choice, even if that leaves a seat empty. Meeting it gives no priority. Check the heading's spelling, since a column with any other heading is ignored.
+
+A condition never takes away a place from an earlier round. To remove a learner who has one and doesn't meet the condition, take the class out of their choices.
 
 ### Later rounds
 Keep what `assign` printed, bring the two lists up to date, and give both commands `--after RESULTS`. A learner withdraws by staying in the list with no choices. One who isn't in RESULTS is a late applicant. Here Bob has withdrawn, and spring.csv holds the result above:
@@ -74,9 +91,12 @@ fn main() {
 
 `places.assign_after` runs a later round. It needs a `places.EarlierResult` for each learner of the last one, which is just their name, lottery number and class. Each of its outcomes has that as `earlier`, or none for a late applicant.
 
+A class's condition is its `only_for`, a list of groups. If a learner misses the class and is in none of them, that `places.Miss` has the groups in its own `only_for`, and counts no places. Otherwise its `only_for` is empty.
+
 `assign` can't tell a misspelled group from one with no members, so show the registrar what `places.stray_groups` finds, as the command does. places.stet has the whole interface.
 
 ## Who has the stronger claim
+A learner who doesn't meet a class's condition has no claim to it. Among the rest:
 1. Members of a group have first call on its reserved places, which fill before the open ones.
 2. Otherwise the learner in the higher priority group comes first. That goes for open and released places, and among members for reserved ones.
 3. One lottery breaks the ties in every class. Learners are numbered in the order of the SHA-256 hash of `SEED:NAME`, so anyone can check it. Choose the seed after applications close, and in a way that nobody can steer, since whoever knows it can try names or seeds until one wins.
@@ -89,19 +109,21 @@ In a later round, a learner who still lists their earlier class keeps it, unless
 These hold of what `places.assign` returns, for any lists and seed. src/promises.stet states them in terms of the lists and the outcomes alone, as a registrar would check them.
 - Valid lists always get a result, and lists with a mistake are always refused. NOTES.md lists the mistakes. A call always ends, and never panics.
 - Every learner gets an outcome, with at most one class, which is one that they asked for.
+- A class with a condition admits only learners who meet it.
+- A missed choice's reason is that the class is only for others just when the learner doesn't meet its condition. It then gives the class's groups in their order, and nothing else.
 - Lottery numbers run from 1 with no repeats, in the order of the hashes. They're the numbers that broke the ties.
 - No class is overfilled, and nor are its open places or any reserve. Only a member is said to have a group's reserved place. A place is only called released if all the open ones are held, by stronger learners.
-- If a learner preferred a class to their result, that class is full, none of the places reserved for their groups was released, and each place there that they qualified for is held by someone with a stronger claim. That includes released places.
-- No way of moving learners between a class's reserves would fill more of them with members who have the class or would rather have had it. Nor could one of those who has no reserved place be given one, except by taking one from somebody stronger.
-- A learner only gets in ahead of a stronger one who preferred the class if exchanging the two would leave fewer reserved places filled.
-- There's a reason for each better choice that a learner missed. Its places add up to the capacity, and its numbers agree with everyone's outcomes. Each holder that it counts came first for the reason given: a higher priority, or an equal one and a lower lottery number.
+- If a learner preferred a class to their result, and meets its condition, that class is full, none of the places reserved for their groups was released, and each place there that they qualified for is held by someone with a stronger claim. That includes released places.
+- No way of moving learners between a class's reserves would fill more of them with members who have the class, or who meet its condition and would rather have had it. Nor could one of those who has no reserved place be given one, except by taking one from somebody stronger.
+- A learner only gets in ahead of a stronger one who preferred the class, and meets its condition, if exchanging the two would leave fewer reserved places filled.
+- There's a reason for each better choice that a learner missed. If they meet the class's condition, its places add up to the capacity, and its numbers agree with everyone's outcomes. Each holder that it counts came first for the reason given: a higher priority, or an equal one and a lower lottery number.
 
 These hold of `places.assign_after`, for any earlier results as well.
 - Nobody who still lists their earlier class ends with a worse one, or none.
 - Everyone keeps their lottery number, and late applicants follow in the order of their hashes.
 - It refuses just the mistakes that NOTES.md lists, always ends, and never panics.
 - The other promises above hold too, apart from kept places:
-  - A keeper may have a place ahead of a stronger learner.
+  - A keeper may have a place ahead of a stronger learner, and needn't meet the class's condition.
   - A member may miss a class whose reserve for them isn't full, but only if every place there was kept or is a reserved one held by somebody stronger.
   - The ways of moving learners between reserves are those that leave room for the keepers. A member who missed the class could only be given a reserved place by taking one from somebody stronger, or from a keeper.
   - A reason counts the kept places, and its other numbers leave them out.
@@ -113,6 +135,7 @@ The proofs start at the lists and stop at the outcomes, so they don't cover the 
 - That reordering the classes, the learners or the earlier results changes no outcome, and that reordering a class's reserves doesn't change who gets in.
 - That nobody gains by giving a false ranking, or by hiding a group.
 - That where several results are stable, the learners get the one that they prefer. Thousands of random first, second and third rounds are compared with a slow model of deferred acceptance.
+- That a condition gives the same places as striking out the choices of those who don't meet it, keepers apart, and that an empty `only for` column changes nothing.
 - That a refusal names the right mistake, and the warnings about groups.
 - The words of an explanation, and that they carry the outcome's numbers.
 - Carrying one round's outcomes to the next, by `places.results_of` or through RESULTS, including names that were altered for printing.

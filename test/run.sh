@@ -35,3 +35,16 @@ Cy,3,Yoga,1,open,,Art,moved
 Dee,5,Art,1,open,,Art,
 Zoë,4,Art,1,reserved,out of work,,placed
 END
+
+cat > limited.csv <<'END'
+class,capacity,priority,reserved,only for
+Art,3,returning,carers=1; out of work=1,returning; out of work
+Yoga,1,,,
+END
+
+"$PROGRAM" explain limited.csv learners.csv --seed spring --learner Bob > out
+diff - out <<'END'
+Bob, lottery number 1
+  You have a place in Yoga, your choice 2. It's an open place.
+  Choice 1, Art, is only for members of "returning" or "out of work".
+END
