@@ -106,34 +106,37 @@ How highly a learner ranked a class doesn't affect their claim to it. Places are
 In a later round, a learner who still lists their earlier class keeps it, unless they get one that they now rank higher. A kept place is never taken away, even a released one that a member now wants. The other places go first to those who let one more reserved place be filled, counting the keepers, and then to the rest. Everyone keeps their lottery number, and late applicants are drawn for the next ones. Kinds of place are worked out afresh, so a keeper's may change.
 
 ## What's proved
+Below, one learner is *stronger* than another in a class if they have a higher priority there, or an equal one and a lower lottery number. A learner *misses* each class that they ranked above their result, or all of their choices if they got none. They're *turned away* from a class if they miss it although they meet its condition.
+
 These hold of what `places.assign` returns, for any lists and seed. src/promises.stet states them in terms of the lists and the outcomes alone, as a registrar would check them.
-- Valid lists always get a result, and lists with a mistake are always refused. NOTES.md lists the mistakes. A call always ends, and never panics.
+- Lists with one of the mistakes in NOTES.md are always refused, and all others get a result. A misspelled group isn't among those mistakes. A call always ends, and never panics.
 - Every learner gets an outcome, with at most one class, which is one that they asked for.
 - A class with a condition admits only learners who meet it.
-- A missed choice's reason is that the class is only for others just when the learner doesn't meet its condition. It then gives the class's groups in their order, and nothing else.
-- Lottery numbers run from 1 with no repeats, in the order of the hashes. They're the numbers that broke the ties.
-- No class is overfilled, and nor are its open places or any reserve. Only a member is said to have a group's reserved place. A place is only called released if all the open ones are held, by stronger learners.
-- If a learner preferred a class to their result, and meets its condition, that class is full, none of the places reserved for their groups was released, and each place there that they qualified for is held by someone with a stronger claim. That includes released places.
-- No way of moving learners between a class's reserves would fill more of them with members who have the class, or who meet its condition and would rather have had it. Nor could one of those who has no reserved place be given one, except by taking one from somebody stronger.
-- A learner only gets in ahead of a stronger one who preferred the class, and meets its condition, if exchanging the two would leave fewer reserved places filled.
-- There's a reason for each better choice that a learner missed. If they meet the class's condition, its places add up to the capacity, and its numbers agree with everyone's outcomes. Each holder that it counts came first for the reason given: a higher priority, or an equal one and a lower lottery number.
+- Lottery numbers run from 1 with no repeats, in the order of the hashes.
+- No class is overfilled, and nor are its open places or any reserve. Only a member has a group's reserved place.
+- A place is only called released if stronger learners hold all the open ones.
+- If a learner is turned away, the class is full, and none of the places reserved for their groups was released. Stronger learners hold all of its open and released places, and all of those reserved for their groups.
+- As many reserved places as possible go to members, out of those who are in the class or were turned away. Moving learners between reserves wouldn't fill any more. Nor could another of those members be given a reserved place, unless somebody stronger lost theirs.
+- A learner only gets in while a stronger one is turned away if exchanging the two would leave fewer reserved places filled.
+- Each missed class has a reason. If the learner doesn't meet the condition, the reason is just the class's `only for` groups, in their order. Nobody else is given that reason.
+- A learner who is turned away is given true counts of who has the places, which add up to the capacity. Those said to have come first by priority, or by lottery number, really did.
 
-These hold of `places.assign_after`, for any earlier results as well.
-- Nobody who still lists their earlier class ends with a worse one, or none.
+These hold of `places.assign_after`, for any earlier results as well. A *keeper* is a learner who ends the round in the class that they had before it.
+- Nobody who still lists their earlier class ends with none, or with one that they now rank lower.
 - Everyone keeps their lottery number, and late applicants follow in the order of their hashes.
-- It refuses just the mistakes that NOTES.md lists, always ends, and never panics.
-- The other promises above hold too, apart from kept places:
+- It also refuses the mistakes in earlier results that NOTES.md lists, and no others.
+- The other promises above hold too, with these exceptions for keepers:
   - A keeper may have a place ahead of a stronger learner, and needn't meet the class's condition.
-  - A member may miss a class whose reserve for them isn't full, but only if every place there was kept or is a reserved one held by somebody stronger.
-  - The ways of moving learners between reserves are those that leave room for the keepers. A member who missed the class could only be given a reserved place by taking one from somebody stronger, or from a keeper.
-  - A reason counts the kept places, and its other numbers leave them out.
+  - A member may be turned away while a place reserved for their group is released. That only happens if keepers have all the open and released places, and every reserved one is held by a keeper or somebody stronger.
+  - Reserves are only filled as far as that leaves room for every keeper. A member may be turned away while a weaker keeper has a reserved place.
+  - A reason counts the kept places separately, and its other numbers leave them out.
 
-The proofs start at the lists and stop at the outcomes, so they don't cover the files or the wording. They assume that memory doesn't run out, and that Stet's standard library, including its SHA-256, does what it says.
+The proofs start at the lists and stop at the outcomes, so they don't cover the files or the wording. They take the earlier results as given: a learner who's left out of those is a late applicant, and can lose their place. They assume that memory doesn't run out, and that Stet's standard library, including its SHA-256, does what it says.
 
 ## What's only tested
 - That a later round with unchanged lists changes nobody's class. That it changes no lottery number is proved.
 - That reordering the classes, the learners or the earlier results changes no outcome, and that reordering a class's reserves doesn't change who gets in.
-- That nobody gains by giving a false ranking, or by hiding a group.
+- That within one round, nobody gains by giving a false ranking, or by hiding a group. A false ranking in one round can pay off in a later one, since it changes who has a place to keep.
 - That where several results are stable, the learners get the one that they prefer. Thousands of random first, second and third rounds are compared with a slow model of deferred acceptance.
 - That a condition gives the same places as striking out the choices of those who don't meet it, keepers apart, and that an empty `only for` column changes nothing.
 - That a refusal names the right mistake, and the warnings about groups.
