@@ -541,3 +541,42 @@ test "a condition's group can't add a line or a control character to what's prin
     expect message.starts_with(`places: "Art"`) and not message.trim_suffix("\n").contains(mark)
   })
 }
+
+fn warnings(messages: [Str]) -> Text {
+  messages.map(message => "places: warning: {message}\n").join("")
+}
+
+// Returns a class for the over-60s, with its condition under this heading.
+fn gentle(heading: Str = "only for") -> Text {
+  "class,capacity,priority,reserved,{heading}\nGentle,2,over 60,,over 60\n"
+}
+
+const gentle_learners = "learner,groups,choices\nAnn,,Gentle\nBob,over 60,Gentle\n"
+const both_in_gentle = first_results(["Ann,2,Gentle,1,open,", "Bob,1,Gentle,1,open,"])
+
+fn ignored(heading: Str) -> Text {
+  warnings(["there's no column \"only for\", and the column \"{heading}\" is ignored"])
+}
+
+test "a misspelled heading for the conditions gets a warning" with scenarios {
+  heading = each("only_for", "Only four", "")
+  with_tool(() => {
+    expect first_round("assign", gentle(heading), gentle_learners)
+      == CommandResult { stdout: both_in_gentle, stderr: ignored(heading) }
+    expect first_round("explain", gentle(heading), gentle_learners).stderr == ignored(heading)
+    expect first_round("assign", gentle(), gentle_learners)
+      == CommandResult { stdout: first_results(["Ann,2,,,,", "Bob,1,Gentle,1,open,"]) }
+  })
+}
+
+test "only the classes' filled columns get a warning, until there's an `only for`" with scenarios {
+  rooms = "class,capacity,priority,reserved,room,tutor\nGentle,2,over 60,,B4,\n"
+  settled = "class,capacity,priority,reserved,room,tutor,only for\nGentle,2,over 60,,B4,,\n"
+  phones = "learner,groups,choices,phone\nAnn,,Gentle,555\nBob,over 60,Gentle,556\n"
+  learner_sheet = each(gentle_learners, phones)
+  with_tool(() => {
+    expect first_round("assign", rooms, learner_sheet)
+      == CommandResult { stdout: both_in_gentle, stderr: ignored("room") }
+    expect first_round("assign", settled, learner_sheet) == CommandResult { stdout: both_in_gentle }
+  })
+}
