@@ -1,5 +1,6 @@
 // These tests run the real main on a simulated machine.
 import csv
+import random
 import server/scenarios { CommandResult, run_command, write_file }
 
 const classes = "class,capacity,priority,reserved\nArt,1,local,\n"
@@ -578,5 +579,42 @@ test "only the classes' filled columns get a warning, until there's an `only for
     expect first_round("assign", rooms, learner_sheet)
       == CommandResult { stdout: both_in_gentle, stderr: ignored("room") }
     expect first_round("assign", settled, learner_sheet) == CommandResult { stdout: both_in_gentle }
+  })
+}
+
+test "no filled column is dropped in silence while the conditions may be missing" with scenarios {
+  headings: List<Text> = ["", "Room", "Room", "only  for", "ONLY-FOR", "Réservé", "groups"]
+  blanks: List<Text> = ["", " ", "\u{a0}", `""`]
+  var rng = random.new(each(0..60))
+  var columns: List<List<Text>> = [
+    ["Class", "Art", "Yoga"],
+    ["capacity", "1", "1"],
+    [" priority", "local", ""],
+    ["reserved", "", ""],
+  ]
+  has_conditions = rng.below(4) == 0
+  if has_conditions { columns.push([" Only For", "", ""]) }
+  rng.shuffle(edit columns)
+
+  var expected = List<Text>()
+  for _ in 0..rng.below(5) {
+    heading = headings[rng.below(headings.size)]
+    var column: List<Text> = [" {heading}\u{a0}"]
+    for _ in 0..2 { column.push(blanks[rng.below(blanks.size)]) }
+    if rng.below(3) > 0 {
+      column[1 + rng.below(2)] = if rng.below(2) == 0 { "local" } else { ";" }
+      if not has_conditions { expected.push(ignored(heading)) }
+    }
+
+    columns.insert(rng.below(columns.size + 1), column)
+  }
+
+  sheet = List.filled_by(3, row => columns.map(column => column[row]).join(",")).join("\n")
+  command = each("assign", "explain")
+  with_tool(() => {
+    plain = first_round(command, classes + "Yoga,1,,\n", learners)
+    ran = first_round(command, sheet, learners)
+    expect ran.exit_code == 0 and ran.stdout == plain.stdout
+    expect ran.stderr.lines().map(line => "{line}\n").sorted() == expected.sorted()
   })
 }
