@@ -37,7 +37,8 @@ A *keeper* is a learner who ends a later round in the class that they had before
 - Among those who have no reserved place, the strongest are said to have the open places, and the rest the released ones.
 - The order of a class's reserves never changes who gets in, but it can change which reserve a learner in two groups is said to use.
 - An explanation counts the learners who came first, and never names them.
-- The files are UTF-8, with commas between cells. Every column but `only for` is required, even if it's empty. Headings may be in any order or case, and other columns and empty rows are ignored. So a misspelled `only for` heading leaves every class open to everyone. The heading of a column that's read can't be repeated, and a row that isn't empty needs a cell for each heading.
+- The files are UTF-8, with commas between cells. Every column but `only for` is required, even if it's empty. Headings may be in any order or case, and other columns and empty rows are ignored. So a misspelled `only for` heading leaves every class open to everyone, with a warning. The heading of a column that's read can't be repeated, and a row that isn't empty needs a cell for each heading.
+- The warning about an ignored column gives its heading as written, trimmed, even if that's empty. Two columns with one heading get a warning each. Lists that are refused get no warnings.
 - In the files, a name of a class or a group can't have a semicolon, and a reserved group's can't have `=`.
 - `assign` lists learners in the order given, and puts a `'` before a cell that a spreadsheet would run as a formula.
 - In both commands' results, a line break, another control character or a direction mark in a name is shown as U+FFFD. The lottery uses the name as it was given.

@@ -34,7 +34,7 @@ Semicolons separate the items in a cell. Priority groups go strongest first, and
       Choice 1, Yoga, is full. You have no priority group there.
         1 open place went to 1 learner with equal priority and a lower lottery number.
 
-Without `--learner`, it explains everyone's result. Warnings go to standard error, and point out groups that may be misspelled. The exit code is 1 for a mistake in the data, 2 for a wrong command line or a file that can't be read, and 3 if the output couldn't be written. If a pipe is closed early, as by `| head`, it ends quietly with 141.
+Without `--learner`, it explains everyone's result. Warnings go to standard error, a line each, and change no result or exit code. The exit code is 1 for a mistake in the data, 2 for a wrong command line or a file that can't be read, and 3 if the output couldn't be written. If a pipe is closed early, as by `| head`, it ends quietly with 141.
 
 ### Classes that are only for certain groups
 The classes may have one more column, `only for`. A class with groups there admits only learners who are in at least one of them, and one with an empty cell is for everyone. Here limited.csv has:
@@ -49,7 +49,9 @@ The classes may have one more column, `only for`. A class with groups there admi
       You have a place in Yoga, your choice 2. It's an open place.
       Choice 1, Art, is only for members of "returning" or "out of work".
 
-Anyone may still list such a class. Those who don't meet its condition go on to their next choice, even if that leaves a seat empty. Meeting it gives no priority. Check the heading's spelling, since a column with any other heading is ignored.
+Anyone may still list such a class. Those who don't meet its condition go on to their next choice, even if that leaves a seat empty. Meeting it gives no priority.
+
+A column with any other heading is ignored, so a misspelled `only for` would let anyone in. If the classes have no `only for` column, both commands therefore warn of each ignored column of theirs that has something in it. Adding an `only for` column, even an empty one, ends these warnings, and no other column is then checked.
 
 A condition never takes away a place from an earlier round. To remove a learner who has one and doesn't meet the condition, take the class out of their choices.
 
@@ -139,7 +141,7 @@ The proofs start at the lists and stop at the outcomes, so they don't cover the 
 - That within one round, nobody gains by giving a false ranking, or by hiding a group. A false ranking in one round can pay off in a later one, since it changes who has a place to keep.
 - That where several results are stable, the learners get the one that they prefer. Thousands of random first, second and third rounds are compared with a slow model of deferred acceptance.
 - That a condition gives the same places as striking out the choices of those who don't meet it, keepers apart, and that an empty `only for` column changes nothing.
-- That a refusal names the right mistake, and the warnings about groups.
+- That a refusal names the right mistake, and the warnings about groups and ignored columns.
 - The words of an explanation, and that they carry the outcome's numbers.
 - Carrying one round's outcomes to the next, by `places.results_of` or through RESULTS, including names that were altered for printing.
 - Reading and writing the files, the `was` and `change` columns, and the command's options and exit codes.

@@ -44,7 +44,7 @@ fn read_text(file: cli.File) -> Text {
 fn outcomes_for(inputs: Inputs) -> List<Outcome> {
   class_sheet = read_text(inputs.classes)
   learner_sheet = read_text(inputs.learners)
-  classes = sheets.read_classes(class_sheet) catch e {
+  sheets.ClassSheet { classes, suspect_headings } = sheets.read_classes(class_sheet) catch e {
     fail Failure.invalid("{inputs.classes}: {e}")
   }
 
@@ -63,6 +63,10 @@ fn outcomes_for(inputs: Inputs) -> List<Outcome> {
   // A first round is one that comes after no results.
   outcomes = places.assign_after(earlier, classes, learners, inputs.seed) catch problem {
     fail Failure.invalid("{problem}")
+  }
+
+  for heading in suspect_headings {
+    warn("there's no column \"only for\", and the column \"{heading}\" is ignored")
   }
 
   warn_about(stray_groups(classes, learners))

@@ -10,10 +10,15 @@ pub BadCell is Shown {
   fn text(self) -> Text { "line {@line}: {@message}" }
 }
 
-pub fn read_classes(text: Str) -> List<Class> {
+pub data ClassSheet {
+  classes: List<Class>,
+  suspect_headings: List<Text>,  // Any of these may be a misspelled "only for".
+}
+
+pub fn read_classes(text: Str) -> ClassSheet {
   var classes = List<Class>()
-  rows = read_rows(text, ["class", "capacity", "priority", "reserved"], optional: ["only for"])
-  for (line, cells) in rows {
+  sheet = read_sheet(text, ["class", "capacity", "priority", "reserved"], optional: ["only for"])
+  for (line, cells) in sheet.rows {
     [name, size, priority, reserved, only_for] =
       cells else panic("a row has a cell for each column")
 
@@ -40,11 +45,11 @@ pub fn read_classes(text: Str) -> List<Class> {
     })
   }
 
-  classes
+  ClassSheet { classes, suspect_headings: sheet.suspect_headings }
 }
 
 pub fn read_learners(text: Str) -> List<Learner> {
-  read_rows(text, ["learner", "groups", "choices"]).map(((_, cells)) => {
+  read_sheet(text, ["learner", "groups", "choices"]).rows.map(((_, cells)) => {
     [name, groups, choices] = cells else panic("a row has a cell for each column")
     Learner { name, groups: read_list(groups), choices: read_list(choices) }
   })
@@ -55,7 +60,7 @@ pub fn read_results(text: Str, classes: [Class], learners: [Learner]) -> List<Ea
   class_names = PrintedNames("classes", classes.map(class => class.name))
   learner_names = PrintedNames("learners", learners.map(learner => learner.name))
   var results = List<EarlierResult>()
-  for (line, cells) in read_rows(text, ["learner", "lottery", "class"]) {
+  for (line, cells) in read_sheet(text, ["learner", "lottery", "class"]).rows {
     [name, number, had] = cells else panic("a row has a cell for each column")
     learner = learner_names.original(name, line)
     lottery_number = read_count(number) else fail BadCell {
@@ -92,13 +97,21 @@ fn PrintedNames.original(self, cell: Str, line: Int) -> Text {
   name
 }
 
-// Returns the number of each row's line, and its trimmed cells in the `required` columns and then
-// the `optional` ones, which read as empty if they're left out. This doesn't use csv.named_reader,
-// which refuses some empty rows, and a repeated heading on any other column.
-fn read_rows(text: Str, required: [Str], optional: [Str] = []) -> List<(Int, List<Text>)> {
+data Sheet {
+  rows: List<(Int, List<Text>)>,  // The number of each row's line, and its trimmed cells.
+
+  // If an optional column is left out, these head the ignored columns that have something in them.
+  suspect_headings: List<Text>,
+}
+
+// Reads the cells in the `required` columns and then the `optional` ones, which read as empty if
+// they're left out. This doesn't use csv.named_reader, which refuses some empty rows, and a
+// repeated heading on any other column.
+fn read_sheet(text: Str, required: [Str], optional: [Str] = []) -> Sheet {
   var reader = csv.reader(text, ','), rows = List<(Int, List<Text>)>()
   if not next_row(edit reader) { fail BadCell { line: 1, message: "there are no headings" } }
-  headings = reader.row.map(heading => unicode.trim(heading).lower_ascii())
+  written = reader.row.map(heading => copy unicode.trim(heading))
+  headings = written.map(heading => heading.lower_ascii())
   var positions = List<Size?>()
   for column in required {
     positions.push(require_column(column, headings, reader.line))
@@ -106,6 +119,7 @@ fn read_rows(text: Str, required: [Str], optional: [Str] = []) -> List<(Int, Lis
 
   for column in optional { positions.push(find_column(column, headings, reader.line)) }
 
+  var is_suspect = List.filled(headings.size, false)
   while next_row(edit reader) {
     if reader.row.size != headings.size {
       fail csv.ParseError { line: reader.line, kind: :wrong_cell_count }
@@ -117,9 +131,19 @@ fn read_rows(text: Str, required: [Str], optional: [Str] = []) -> List<(Int, Lis
     })
 
     rows.push((reader.line, cells))
+    if positions.has(none) {
+      for at, cell in reader.row {
+        if not positions.has(at) and not cell.is_blank() { is_suspect[at] = true }
+      }
+    }
   }
 
-  rows
+  var suspect_headings = List<Text>()
+  for at, heading in written {
+    if is_suspect[at] { suspect_headings.push(heading) }
+  }
+
+  Sheet { rows, suspect_headings }
 }
 
 // Moves to the next row that isn't empty, or returns false if there's none.

@@ -14,8 +14,9 @@ fn results_error(rows: Str, classes: [Class] = [], learners: [Learner] = []) -> 
 }
 
 test "classes are read with their priority groups and reserves" {
-  expect read_classes(class_header + "Art,3,returning,carers=1; out of work = 1\nYoga,1,,\n")
-    == spring_term().classes
+  expect read_classes(
+    class_header + "Art,3,returning,carers=1; out of work = 1\nYoga,1,,\n"
+  ).classes == spring_term().classes
 }
 
 test "a term reads back as it was written, with every list in its order" {
@@ -33,7 +34,7 @@ test "a term reads back as it was written, with every list in its order" {
       learners.add("{learner.name},{learner.groups.join(";")},{learner.choices.join(";")}\n")
     }
 
-    expect read_classes(classes) == term.classes
+    expect read_classes(classes).classes == term.classes
     expect read_learners(learners) == term.learners
   }
 }
@@ -158,7 +159,7 @@ test "other columns and empty rows never change what's read" (seed: Int) {
     learners.push([learner.name, learner.groups.join(";"), learner.choices.join(";")])
   }
 
-  expect read_classes(cluttered(classes, edit rng)) == spring_term().classes
+  expect read_classes(cluttered(classes, edit rng)).classes == spring_term().classes
   expect read_learners(cluttered(learners, edit rng)) == spring_term().learners
 
   term = summer_term()
@@ -243,7 +244,7 @@ test "a condition is read like the other columns" (seed: Int) {
     ["Art", "1", "", "", " over 60 ;; a=b;"],
     ["Yoga", "1", "", "", each("", " ; ")],
   ]
-  expect read_classes(cluttered(rows, edit rng)) == [
+  expect read_classes(cluttered(rows, edit rng)).classes == [
     Class { name: "Art", capacity: 1, only_for: ["over 60", "a=b"] },
     Class { name: "Yoga", capacity: 1 },
   ]
