@@ -618,3 +618,39 @@ test "no filled column is dropped in silence while the conditions may be missing
     expect ran.stderr.lines().map(line => "{line}\n").sorted() == expected.sorted()
   })
 }
+
+fn unmet(learner: Str, class: Str) -> Text {
+  warnings(["\"{learner}\" keeps a place in \"{class}\", but doesn't meet its condition"])
+}
+
+// Ann got in while the heading was misspelled. It has been mended, and Cy has applied.
+const mended = Round {
+  classes: gentle(),
+  learners: gentle_learners + "Cy,over 60,Gentle\n",
+  results: both_in_gentle,
+}
+
+test "assign names a keeper who doesn't meet the condition, and explain doesn't" with scenarios {
+  with_tool(() => {
+    mended.expect_rows([
+      "Ann,2,Gentle,1,open,,Gentle,", "Bob,1,Gentle,1,open,,Gentle,", "Cy,3,,,,,,new",
+    ])
+    expect mended.run("assign").stderr == unmet("Ann", "Gentle")
+    expect mended.run("explain").stderr == ""
+  })
+}
+
+test "a learner who moves on from such a place gets no warning" with scenarios {
+  round = Round {
+    ..mended,
+    classes: mended.classes + "Art,1,,,\n",
+    learners: mended.learners.replace("Ann,,Gentle", "Ann,,Art; Gentle"),
+  }
+
+  with_tool(() => {
+    round.expect_rows([
+      "Ann,2,Art,1,open,,Gentle,moved", "Bob,1,Gentle,1,open,,Gentle,", "Cy,3,Gentle,1,open,,,new",
+    ])
+    expect round.run("assign").stderr == ""
+  })
+}
