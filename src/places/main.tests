@@ -2,6 +2,7 @@
 import csv
 import random
 import server/scenarios { CommandResult, run_command, write_file }
+import ../samples { Term, later_terms, random_term }
 
 const classes = "class,capacity,priority,reserved\nArt,1,local,\n"
 const learners = "learner,groups,choices\nAnn,local,Art\nBob,,Art\n"
@@ -653,4 +654,52 @@ test "a learner who moves on from such a place gets no warning" with scenarios {
     ])
     expect round.run("assign").stderr == ""
   })
+}
+
+fn round_of(term: Term) -> Round {
+  var round = Round {
+    classes: "class,capacity,priority,reserved,only for\n",
+    learners: "learner,groups,choices\n",
+    results: "learner,lottery,class\n",
+  }
+
+  for class in term.classes {
+    reserved = class.reserves.map(reserve => "{reserve.group}={reserve.places}")
+    lists = [class.priority, reserved, class.only_for].map(items => items.join(";"))
+    round.classes.add("{class.name},{class.capacity},{lists.join(",")}\n")
+  }
+
+  for learner in term.learners {
+    round.learners.add("{learner.name},{learner.groups.join(";")},{learner.choices.join(";")}\n")
+  }
+
+  for past in term.earlier {
+    round.results.add("{past.learner},{past.lottery_number},{past.class else ""}\n")
+  }
+
+  round
+}
+
+test "assign names just those who end in a class that isn't for them" with scenarios {
+  var named = 0
+  with_tool(() => {
+    for term in later_terms(List.filled_by(100, seed => random_term(seed))) {
+      ran = round_of(term).run("assign")
+      var expected = Text()
+      for at, row in csv.rows(ran.stdout, ',')[1..] {
+        class = term.classes.first_where(class => class.name == row[2]) else continue
+        is_member = term.learners[at].groups.any(group => class.only_for.has(group))
+        if class.only_for.is_empty() or is_member { continue }
+        expect row[6] == class.name
+        expected += unmet(row[0], class.name)
+        named += 1
+      }
+
+      about_groups = round_of(term).run("explain").stderr
+      expect not about_groups.contains("keeps a place")
+      expect ran.stderr == about_groups + expected
+    }
+  })
+
+  expect named >= 20
 }
