@@ -1,7 +1,7 @@
 # Notes
 
 ## Open questions
-- **Should a learner lose a place that they already have, if they don't meet the class's condition in a later round?** That happens if the condition is added or changed, or if they leave the group. The ticket for `only for` says that a class admits only those who meet its condition, in later rounds too, but it doesn't mention rule 8, which says that nobody loses their place. Both can't hold, so rule 8 stands: they keep the place, with no warning. To take it away, the registrar removes the class from their choices. The other answers would be to take it away for them, or to refuse the round.
+None.
 
 ## Rules that must always hold
 A *keeper* is a learner who ends a later round in the class that they had before it, and theirs is a *kept* place. A class's *condition* is its `only for` groups. A learner meets it by being in at least one of them, and everyone does if there are none. Rules 3 to 5 leave out a learner who missed a class and doesn't meet its condition.
@@ -17,6 +17,7 @@ A *keeper* is a learner who ends a later round in the class that they had before
 9. A later round with unchanged lists changes nobody's class or lottery number, whatever its seed.
 10. A class admits only learners who meet its condition. The one exception is a keeper, because of rule 8.
 11. A learner is told that a class is only for others just when they missed it and don't meet its condition.
+12. `assign` names every learner who keeps a place without meeting its condition, and no others.
 
 ## Other rules
 - Reserved places fill before open ones. So a reserve is a guaranteed minimum: a member who would have won an open place anyway still uses a reserved one.

@@ -53,7 +53,7 @@ Anyone may still list such a class. Those who don't meet its condition go on to 
 
 A column with any other heading is ignored, so a misspelled `only for` would let anyone in. If the classes have no `only for` column, both commands therefore warn of each ignored column of theirs that has something in it. Adding an `only for` column, even an empty one, ends these warnings, and no other column is then checked.
 
-A condition never takes away a place from an earlier round. To remove a learner who has one and doesn't meet the condition, take the class out of their choices.
+A condition never takes away a place from an earlier round. `assign` warns of each learner who keeps one without meeting the condition. `explain` doesn't, since its output goes to other learners. To remove such a learner, take the class out of their choices.
 
 ### Later rounds
 Keep what `assign` printed, bring the two lists up to date, and give both commands `--after RESULTS`. A learner withdraws by staying in the list with no choices. One who isn't in RESULTS is a late applicant. Here Bob has withdrawn, and spring.csv holds the result above:
@@ -93,7 +93,7 @@ fn main() {
 
 `places.assign_after` runs a later round. It needs a `places.EarlierResult` for each learner of the last one, which is just their name, lottery number and class. Each of its outcomes has that as `earlier`, or none for a late applicant.
 
-A class's condition is its `only_for`, a list of groups. If a learner misses the class and is in none of them, that `places.Miss` has the groups in its own `only_for`, and counts no places. Otherwise its `only_for` is empty.
+A class's condition is its `only_for`, a list of groups. If a learner misses the class and is in none of them, that `places.Miss` has the groups in its own `only_for`, and counts no places. Otherwise its `only_for` is empty. `places.unmet_conditions(classes, learners, outcomes)` lists the learners who keep a place without meeting its condition, each with the class. Give it a round's lists, and its outcomes as they were returned.
 
 `assign` can't tell a misspelled group from one with no members, so show the registrar what `places.stray_groups` finds, as the command does. places.stet has the whole interface.
 

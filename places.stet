@@ -1,6 +1,7 @@
 // Shares out the places in evening classes, and explains each learner's result.
 pub module
 
+import ./src/conditions
 import ./src/enrollment
 import ./src/explanation
 import ./src/matcher
@@ -21,6 +22,7 @@ pub type Place = matcher.Place
 pub type Miss = reasons.Miss
 pub type OwnReserve = reasons.OwnReserve
 pub type Rivals = reasons.Rivals
+pub type UnmetCondition = conditions.UnmetCondition
 
 // Returns an outcome for each learner, in the order given. `seed` decides the lottery.
 pub fn assign(classes: [Class], learners: [Learner], seed: Str) -> List<Outcome> fails Problem {
@@ -75,6 +77,17 @@ pub fn results_of(outcomes: [Outcome]) -> List<EarlierResult> { matcher.results_
 
 // Puts an outcome into a few lines for the learner to read, each of which ends with a line break.
 pub fn explain(outcome: Outcome) -> Text { explanation.explain(outcome) }
+
+// Lists the learners who keep a place without meeting its class's condition, in the order given.
+// That's allowed, so show them to the registrar. `outcomes` is what a round returned for these
+// lists.
+pub fn unmet_conditions(
+  classes: [Class],
+  learners: [Learner],
+  outcomes: [Outcome],
+) -> List<UnmetCondition> {
+  conditions.unmet(classes, learners, outcomes)
+}
 
 // Finds the groups that only the classes name, or only the learners. `assign` allows those, so show
 // them to the registrar: a misspelled group would silently cost its members their claim.

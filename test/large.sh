@@ -63,6 +63,10 @@ outsiders() {
 test "$(awk -F, 'NR > 1 && $3 != ""' limited | wc -l)" -eq 60000
 test -z "$(outsiders learners.csv limited)"
 
-"$PROGRAM" assign limited.csv later.csv --seed later --after first > limited
+"$PROGRAM" assign limited.csv later.csv --seed later --after first > limited 2> warnings
 test -n "$(outsiders later.csv limited)"
 test -z "$(outsiders later.csv limited | awk -F, '$6 != $10')"
+
+# Just those keepers get a warning.
+outsiders later.csv limited | awk -F, '{ print $1, $6 }' > expected
+awk -F'"' '{ print $2, $4 }' warnings | cmp - expected

@@ -1,7 +1,7 @@
 // The `places` command, which runs the matcher on CSV files.
 import cli
 import io
-import places { EarlierResult, Outcome, StrayGroups, explain, stray_groups }
+import places { Class, EarlierResult, Learner, Outcome, StrayGroups, explain, stray_groups }
 import system
 import unicode
 import ./sheets
@@ -41,7 +41,9 @@ fn read_text(file: cli.File) -> Text {
   io.read_text(file.path()) catch e { fail Failure.read_failed("{e}") }
 }
 
-fn outcomes_for(inputs: Inputs) -> List<Outcome> {
+data Assignment { classes: List<Class>, learners: List<Learner>, outcomes: List<Outcome> }
+
+fn assignment_for(inputs: Inputs) -> Assignment {
   class_sheet = read_text(inputs.classes)
   learner_sheet = read_text(inputs.learners)
   sheets.ClassSheet { classes, suspect_headings } = sheets.read_classes(class_sheet) catch e {
@@ -70,12 +72,20 @@ fn outcomes_for(inputs: Inputs) -> List<Outcome> {
   }
 
   warn_about(stray_groups(classes, learners))
-  outcomes
+  Assignment { classes, learners, outcomes }
 }
 
 fn warn_about(strays: StrayGroups) {
   for group in strays.without_members { warn("no learner is in the group \"{group}\"") }
   for group in strays.without_classes { warn("no class names the group \"{group}\"") }
+}
+
+// Only `assign` does this, since what `explain` prints goes to other learners.
+fn warn_about_keepers(assignment: Assignment) {
+  Assignment { classes, learners, outcomes } = assignment
+  for kept in places.unmet_conditions(classes, learners, outcomes) {
+    warn("\"{kept.learner}\" keeps a place in \"{kept.class}\", but doesn't meet its condition")
+  }
 }
 
 fn warn(message: Str) { Log.line("places: warning: {system.unquoted_line(message)}") }
@@ -90,9 +100,12 @@ fn explanations(outcomes: [Outcome], learner: Text?) -> Text {
 
 fn run(command: Command) {
   output = match command {
-    :assign(inputs) =>
-      sheets.write_outcomes(outcomes_for(inputs), is_later_round: inputs.after is not none)
-    :explain(request) => explanations(outcomes_for(request.inputs), request.learner)
+    :assign(inputs) => {
+      assignment = assignment_for(inputs)
+      warn_about_keepers(assignment)
+      sheets.write_outcomes(assignment.outcomes, is_later_round: inputs.after is not none)
+    }
+    :explain(request) => explanations(assignment_for(request.inputs).outcomes, request.learner)
   }
 
   io.with_stdout(printer => printer(output)) catch e {
