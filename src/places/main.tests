@@ -703,3 +703,27 @@ test "assign names just those who end in a class that isn't for them" with scena
 
   expect named >= 20
 }
+
+fn with_spellings(command: Str, one: Str, other: Str, bobs_group: Str = "") -> CommandResult {
+  first_round(
+    command,
+    "class,capacity,priority,reserved\nArt,1,,{one}=1\nYoga,1,,{other}=1\n",
+    "learner,groups,choices\nAnn,{one},Yoga\nBob,{bobs_group},Yoga\nCy,{other},Art\n",
+  )
+}
+
+test "groups that differ only in case get one warning, and stay apart" with scenarios {
+  command = each("assign", "explain")
+  with_tool(() => {
+    expect with_spellings("assign", "out of work", "Out of work").stdout
+      == first_results(["Ann,2,,,,", "Bob,1,Yoga,1,released,", "Cy,3,Art,1,released,"])
+    expect with_spellings(command, "out of work", "Out of work").stderr
+      == warnings([`the groups "Out of work" and "out of work" differ only in case`])
+    expect with_spellings(command, "émigré", "Émigré").stderr
+      == warnings([`the groups "Émigré" and "émigré" differ only in case`])
+    expect with_spellings(command, "out of work", "Out of work", "OUT OF WORK").stderr == warnings([
+      `no class names the group "OUT OF WORK"`,
+      `the groups "OUT OF WORK" and "Out of work" and "out of work" differ only in case`,
+    ])
+  })
+}
