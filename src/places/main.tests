@@ -727,3 +727,47 @@ test "groups that differ only in case get one warning, and stay apart" with scen
     ])
   })
 }
+
+test "every set of spellings gets one warning, wherever they are in the lists" with scenarios {
+  // Each row is one group. The rows, and the spellings in each, are in order of their code points.
+  groups: List<List<Text>> = [
+    ["CARERS", "Carers", "carers"],
+    ["Emigre", "emigre"],
+    ["GROSS", "Groß", "groß"],
+    ["YAŞLI", "Yaşlı", "yaşlı"],
+    ["işçi", "İŞÇİ", "İşçi"],
+    ["ÉMIGRÉ", "Émigré", "émigré"],
+    ["ΝΈΟΣ", "Νέος", "νέος"],
+    ["ПЕНСИЯ", "Пенсия", "пенсия"],
+    ["𐐀𐐁", "𐐀𐐩", "𐐨𐐩"],
+  ]
+  var rng = random.new(each(0..60)), used = List<Text>(), expected = List<Text>()
+  for spellings in groups {
+    chosen = spellings.filter(_ => rng.below(2) == 0)
+    used += chosen
+    if chosen.size > 1 {
+      expected.push("places: warning: the groups \"{chosen.join(`" and "`)}\" differ only in case")
+    }
+  }
+
+  // A spelling may be in any of four cells: a priority, a reserve, a condition or a learner's.
+  rng.shuffle(edit used)
+  var cells = List.filled(4, List<Text>())
+  for group in used {
+    for _ in 0..=rng.below(3) { cells[rng.below(4)].push_unique(group) }
+  }
+
+  cells[1] = cells[1].map(group => "{group}=0")
+  lists = cells.map(cell => cell.join(";"))
+  command = each("assign", "explain")
+  with_tool(() => {
+    ran = first_round(
+      command,
+      "class,capacity,priority,reserved,only for\nArt,1,{lists[..3].join(",")}\n",
+      "learner,groups,choices\nAnn,{lists[3]},Art\n",
+    )
+    expect ran.exit_code == 0
+    about_case = ran.stderr.lines().filter(line => not line.starts_with("places: warning: no "))
+    expect about_case.map(line => copy line).sorted() == expected.sorted()
+  })
+}
