@@ -27,7 +27,8 @@ A *keeper* is a learner who ends a later round in the class that they had before
 - A learner may list a class whose condition they don't meet. They go on to their next choice, and their choices keep their numbers. They have no claim on any of its places, even one that's empty or reserved for a group of theirs.
 - Meeting a condition gives no priority.
 - A missed choice whose condition the learner doesn't meet is explained in one line, whether or not the class is full or has any places. It gives the groups in the class's order.
-- For both warnings about groups, a class names the groups in its priorities, its reserves and its condition.
+- For the warnings about groups, a class names the groups in its priorities, its reserves and its condition.
+- Groups that differ only in case get one warning, which names each spelling in the order of their code points. That goes by Unicode's full case folding, so `ß` matches `SS` and `ss`. For Turkish, `ı`, `I`, `i` and `İ` all match.
 - Names that differ only in case, by an invisible character or in how an accent is encoded are different learners, with no warning.
 - `assign`'s CSV only disarms formulas. It doesn't stop a spreadsheet from changing a name, such as the student number 007 into 7.
 - An explanation gives exact counts, even where they reveal that everyone in a class is in a reserved group.

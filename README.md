@@ -36,6 +36,8 @@ Semicolons separate the items in a cell. Priority groups go strongest first, and
 
 Without `--learner`, it explains everyone's result. Warnings go to standard error, a line each, and change no result or exit code. The exit code is 1 for a mistake in the data, 2 for a wrong command line or a file that can't be read, and 3 if the output couldn't be written. If a pipe is closed early, as by `| head`, it ends quietly with 141.
 
+Both commands warn of a group that has no member, of one that no class names, and of groups that differ only in case, which stay different groups. Any other misspelling that has both a class and a member isn't noticed.
+
 ### Classes that are only for certain groups
 The classes may have one more column, `only for`. A class with groups there admits only learners who are in at least one of them, and one with an empty cell is for everyone. Here limited.csv has:
 
@@ -95,7 +97,7 @@ fn main() {
 
 A class's condition is its `only_for`, a list of groups. If a learner misses the class and is in none of them, that `places.Miss` has the groups in its own `only_for`, and counts no places. Otherwise its `only_for` is empty. `places.unmet_conditions(classes, learners, outcomes)` lists the learners who keep a place without meeting its condition, each with the class. Give it a round's lists, and its outcomes as they were returned.
 
-`assign` can't tell a misspelled group from one with no members, so show the registrar what `places.stray_groups` finds, as the command does. places.stet has the whole interface.
+`assign` can't tell a misspelled group from one with no members, so show the registrar what `places.stray_groups` finds, as the command does. Its `differing_in_case` has each set of groups that differ only in case. places.stet has the whole interface.
 
 ## Who has the stronger claim
 A learner who doesn't meet a class's condition has no claim to it. Among the rest:

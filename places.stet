@@ -89,8 +89,9 @@ pub fn unmet_conditions(
   conditions.unmet(classes, learners, outcomes)
 }
 
-// Finds the groups that only the classes name, or only the learners. `assign` allows those, so show
-// them to the registrar: a misspelled group would silently cost its members their claim.
+// Finds the groups that only the classes name, or only the learners, and those that differ only in
+// case. `assign` allows them all, so show them to the registrar: a misspelled group would silently
+// cost its members their claim.
 pub fn stray_groups(classes: [Class], learners: [Learner]) -> StrayGroups {
   enrollment.stray_groups(classes, learners)
 }

@@ -1,4 +1,5 @@
 // A term's classes and learners, and the checks that they pass before any place is given out.
+import unicode
 import ./promises
 import ./proofs/counting
 import ./rounds { EarlierResult }
@@ -68,9 +69,13 @@ pub Problem is Shown {
   }
 }
 
-// Groups that only the classes name, or only the learners. That's allowed, but it's also how a
+// Groups that only one side names, or that differ only in case. That's allowed, but it's also how a
 // misspelled group looks, and that would silently cost its members their claim.
-pub data StrayGroups { without_members: List<Text>, without_classes: List<Text> }
+pub data StrayGroups {
+  without_members: List<Text>,
+  without_classes: List<Text>,
+  differing_in_case: List<List<Text>> = [],  // Each has two or more spellings, by code point.
+}
 
 pub fn stray_groups(classes: [Class], learners: [Learner]) -> StrayGroups {
   var wanted = Set<Text>(), held = Set<Text>()
@@ -82,10 +87,18 @@ pub fn stray_groups(classes: [Class], learners: [Learner]) -> StrayGroups {
 
   for learner in learners { held.extend(learner.groups) }
 
+  spellings = wanted.union(held).keys().sorted().group_by(group => without_case(group))
   StrayGroups {
     without_members: wanted.difference(held).keys(),
     without_classes: held.difference(wanted).keys(),
+    differing_in_case: spellings.values().filter(alike => alike.size > 1),
   }
+}
+
+// Turkish pairs ı with I and i with İ, which Unicode's folding leaves out. So all four count as
+// one.
+fn without_case(group: Str) -> Text {
+  unicode.fold_full(group).replace("ı", "i").replace("i\u{307}", "i")
 }
 
 // A learner whose choices have been looked up.

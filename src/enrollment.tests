@@ -68,6 +68,16 @@ test "a class names the groups in its condition too" {
     == StrayGroups { without_members: ["over 60"], without_classes: ["over 65"] }
 }
 
+test "groups that differ only in case are found, even if each has a class and a member" {
+  groups: List<Text> = ["local", "carers", "LOCAL", "locals", "Local", "Carers"]
+  expect stray_groups([Class { ..art, priority: groups }], [Learner { ..ann, groups }])
+    == StrayGroups {
+      without_members: [],
+      without_classes: [],
+      differing_in_case: [["Carers", "carers"], ["LOCAL", "Local", "local"]],
+    }
+}
+
 test "a group in a condition may also have priority, and a reserve" {
   class = Class { ..art_reserving([("a", 1)]), priority: ["a"], only_for: ["a"] }
   expect problem_with([class], [ann]) == "none"

@@ -78,6 +78,10 @@ fn assignment_for(inputs: Inputs) -> Assignment {
 fn warn_about(strays: StrayGroups) {
   for group in strays.without_members { warn("no learner is in the group \"{group}\"") }
   for group in strays.without_classes { warn("no class names the group \"{group}\"") }
+  for spellings in strays.differing_in_case {
+    groups = spellings.map(group => "\"{group}\"").join(" and ")
+    warn("the groups {groups} differ only in case")
+  }
 }
 
 // Only `assign` does this, since what `explain` prints goes to other learners.

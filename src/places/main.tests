@@ -72,7 +72,8 @@ test "a group that may be misspelled gets a warning, and the run goes on" with s
     expect run_command("assign c.csv l.csv --seed spring") == CommandResult {
       stdout: "learner,lottery,class,choice,place,reserved for\nAnn,1,Art,1,open,\n",
       stderr: "places: warning: no learner is in the group \"local\"\n"
-        + "places: warning: no class names the group \"Local\"\n",
+        + "places: warning: no class names the group \"Local\"\n"
+        + "places: warning: the groups \"Local\" and \"local\" differ only in case\n",
     }
   })
 }
