@@ -772,3 +772,22 @@ test "every set of spellings gets one warning, wherever they are in the lists" w
     expect about_case.map(line => copy line).sorted() == expected.sorted()
   })
 }
+
+const just_art = "class,capacity,priority,reserved\nArt,1,,\n"
+
+test "two learners or classes that would print alike are refused in every round" with scenarios {
+  command = each("assign", "explain")
+  anns = "learner,groups,choices\nAnn Lee\u{200e},,Art\nAnn Lee\u{200f},,Art\n"
+  arts = just_art + "Art\u{200e},1,,\nArt\u{200f},1,,\n"
+  two_anns = refusal(1, "l.csv: line 3: this name and line 2's would both print as \"Ann Lee�\"")
+  two_arts = refusal(1, "c.csv: line 4: this name and line 3's would both print as \"Art�\"")
+  with_tool(() => {
+    expect first_round(command, just_art, anns) == two_anns
+    expect first_round(command, arts, learners) == two_arts
+    expect Round { classes: just_art, learners: anns, results: later_header }.run(command)
+      == two_anns
+    expect Round { classes: arts, learners, results: later_header }.run(command) == two_arts
+    expect first_round("assign", just_art, anns.replace("\u{200f}", ""))
+      == CommandResult { stdout: first_results(["Ann Lee�,2,,,,", "Ann Lee,1,Art,1,open,"]) }
+  })
+}
