@@ -791,3 +791,45 @@ test "two learners or classes that would print alike are refused in every round"
       == CommandResult { stdout: first_results(["Ann Lee�,2,,,,", "Ann Lee,1,Art,1,open,"]) }
   })
 }
+
+fn sheet_of(rows: [List<Text>]) -> Text {
+  var writer = csv.Writer.for_programs(',')
+  for row in rows { writer.write_row(row) }
+  writer.take_text()
+}
+
+// Returns a few different names, which often differ only in what's altered for printing.
+fn close_names(edit rng: random.Rng) -> List<Text> {
+  starts: List<Text> = ["A", "a", "=A", "'=A", "7", "'7", "''7"]
+  ends: List<Text> = ["", "\u{200b}", "\u{200e}", "\u{202e}", "\u{1b}", "\u{fffd}", "\tb", "\nb"]
+  first = rng.below(starts.size - 1)
+  Set.of(List.filled_by(3, _ => starts[first + rng.below(2)] + ends[rng.below(ends.size)])).keys()
+}
+
+fn print_alike(names: [Text]) -> Bool {
+  shown = names.map(name => name.chars.map(c => if c.is_unsafe_to_print() { '�' } else { c }))
+  Set.of(shown).size < names.size
+}
+
+test "lists are refused if names print alike, or else the next round finds each" with scenarios {
+  var rng = random.new(each(0..150))
+  class_names = close_names(edit rng)
+  names = close_names(edit rng)
+  var class_rows: List<List<Text>> = [["class", "capacity", "priority", "reserved"]]
+  var learner_rows: List<List<Text>> = [["learner", "groups", "choices"]]
+  for name in class_names { class_rows.push([name, "1", "", ""]) }
+  for name in names { learner_rows.push([name, "", class_names.join(";")]) }
+  round = Round { classes: sheet_of(class_rows), learners: sheet_of(learner_rows) }
+  with_tool(() => {
+    first = first_round("assign", round.classes, round.learners)
+    if print_alike(class_names) or print_alike(names) {
+      expect first.exit_code == 1 and first.stdout == ""
+      return
+    }
+
+    expect first.exit_code == 0
+    second = Round { ..round, results: first.stdout }.printed("assign")
+    expect csv.rows(second, ',')[1..]
+      == csv.rows(first.stdout, ',')[1..].map(row => row + [row[2], ""])
+  })
+}
