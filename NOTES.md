@@ -18,6 +18,7 @@ A *keeper* is a learner who ends a later round in the class that they had before
 10. A class admits only learners who meet its condition. The one exception is a keeper, because of rule 8.
 11. A learner is told that a class is only for others just when they missed it and don't meet its condition.
 12. `assign` names every learner who keeps a place without meeting its condition, and no others.
+13. Whatever `assign` prints is accepted by a later round with the same lists, and each name in it finds the learner or class that it stood for.
 
 ## Other rules
 - Reserved places fill before open ones. So a reserve is a guaranteed minimum: a member who would have won an open place anyway still uses a reserved one.
@@ -29,7 +30,7 @@ A *keeper* is a learner who ends a later round in the class that they had before
 - A missed choice whose condition the learner doesn't meet is explained in one line, whether or not the class is full or has any places. It gives the groups in the class's order.
 - For the warnings about groups, a class names the groups in its priorities, its reserves and its condition.
 - Groups that differ only in case get one warning, which names each spelling in the order of their code points. That goes by Unicode's full case folding, so `ß` matches `SS` and `ss`. For Turkish, `ı`, `I`, `i` and `İ` all match.
-- Names that differ only in case, by an invisible character or in how an accent is encoded are different learners, with no warning.
+- Names that differ only in case, by an invisible character or in how an accent is encoded are different learners, with no warning, so long as they're printed as different text.
 - `assign`'s CSV only disarms formulas. It doesn't stop a spreadsheet from changing a name, such as the student number 007 into 7.
 - An explanation gives exact counts, even where they reveal that everyone in a class is in a reserved group.
 - Names of learners, classes and groups must match exactly, including their case. The command trims the spaces around them.
@@ -44,6 +45,7 @@ A *keeper* is a learner who ends a later round in the class that they had before
 - In the files, a name of a class or a group can't have a semicolon, and a reserved group's can't have `=`.
 - `assign` lists learners in the order given, and puts a `'` before a cell that a spreadsheet would run as a formula.
 - In both commands' results, a line break, another control character or a direction mark in a name is shown as U+FFFD. The lottery uses the name as it was given.
+- In every round, both commands refuse two learners, or two classes, that would be printed as the same text. The message gives that text and both lines. The library accepts them.
 
 ### Later rounds
 - Everyone in the earlier results keeps their lottery number, even after withdrawing. Late applicants take the next numbers, in the usual order under this round's seed.
@@ -53,6 +55,6 @@ A *keeper* is a learner who ends a later round in the class that they had before
 - Kinds of place are worked out afresh among those in the class, and keepers have no advantage in that. So a keeper's kind may change. Even with unchanged lists, a learner in two groups may be said to use their other reserve.
 - An explanation counts a full class's kept places first. Its other lines count only the places that weren't kept.
 - These are refused: a learner or class in the earlier results that isn't in the lists, a learner who's in them twice, lottery numbers that aren't 1 to their number of learners once each, and a class with fewer places than learners who may keep one. That counts those who would have moved to a better class.
-- A name in RESULTS finds the learner or class that `assign` would print that way, and is refused if there are two. It's also found without the `'` that disarms a formula.
+- A name in RESULTS finds the learner or class that `assign` would print that way. It's also found without the `'` that disarms a formula.
 - A later round doesn't check that RESULTS is the latest, or whole. Given an older round's file, or one that has lost the rows with the highest lottery numbers, it takes the missing learners for late applicants, and their places aren't kept.
 - RESULTS may have headings and no rows. Then everyone is a late applicant.

@@ -38,6 +38,8 @@ Without `--learner`, it explains everyone's result. Warnings go to standard erro
 
 Both commands warn of a group that has no member, of one that no class names, and of groups that differ only in case, which stay different groups. Any other misspelling that has both a class and a member isn't noticed.
 
+A control character or a direction mark in a name is printed as `�`. If two learners, or two classes, would then be printed as the same text, both commands refuse the lists.
+
 ### Classes that are only for certain groups
 The classes may have one more column, `only for`. A class with groups there admits only learners who are in at least one of them, and one with an empty cell is for everyone. Here limited.csv has:
 
@@ -145,7 +147,7 @@ The proofs start at the lists and stop at the outcomes, so they don't cover the 
 - That a condition gives the same places as striking out the choices of those who don't meet it, keepers apart, and that an empty `only for` column changes nothing.
 - That a refusal names the right mistake, and the warnings about groups and ignored columns.
 - The words of an explanation, and that they carry the outcome's numbers.
-- Carrying one round's outcomes to the next, by `places.results_of` or through RESULTS, including names that were altered for printing.
+- Carrying one round's outcomes to the next, by `places.results_of` or through RESULTS, including names that were altered for printing, and refusing those that would print alike.
 - Reading and writing the files, the `was` and `change` columns, and the command's options and exit codes.
 - That a name can't add lines to what's printed, or send commands to a terminal.
 - That another project can add the library, and run the example above.

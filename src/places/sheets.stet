@@ -45,56 +45,74 @@ pub fn read_classes(text: Str) -> ClassSheet {
     })
   }
 
+  check_names(sheet)
   ClassSheet { classes, suspect_headings: sheet.suspect_headings }
 }
 
 pub fn read_learners(text: Str) -> List<Learner> {
-  read_sheet(text, ["learner", "groups", "choices"]).rows.map(((_, cells)) => {
+  sheet = read_sheet(text, ["learner", "groups", "choices"])
+  check_names(sheet)
+  sheet.rows.map(((_, cells)) => {
     [name, groups, choices] = cells else panic("a row has a cell for each column")
     Learner { name, groups: read_list(groups), choices: read_list(choices) }
   })
 }
 
 // Reads what `write_outcomes` wrote in the last round, with the names as these lists have them.
+// They come from `read_classes` and `read_learners`, so no two of their names print alike.
 pub fn read_results(text: Str, classes: [Class], learners: [Learner]) -> List<EarlierResult> {
-  class_names = PrintedNames("classes", classes.map(class => class.name))
-  learner_names = PrintedNames("learners", learners.map(learner => learner.name))
+  class_names = PrintedNames(classes.map(class => class.name))
+  learner_names = PrintedNames(learners.map(learner => learner.name))
   var results = List<EarlierResult>()
   for (line, cells) in read_sheet(text, ["learner", "lottery", "class"]).rows {
     [name, number, had] = cells else panic("a row has a cell for each column")
-    learner = learner_names.original(name, line)
+    learner = learner_names.original(name)
     lottery_number = read_count(number) else fail BadCell {
       line,
       message: "the lottery number of \"{learner}\" must be a whole number, 1 or more",
     }
 
-    class: Text? = if had.is_empty() { none } else { class_names.original(had, line) }
+    class: Text? = if had.is_empty() { none } else { class_names.original(had) }
     results.push(EarlierResult { learner, lottery_number, class })
   }
 
   results
 }
 
-// A list's names, under what each becomes once its control characters are replaced.
-type PrintedNames { noun: Text, originals: Map<Text, Set<Text>> }
-
-fn PrintedNames.new(noun: Str, names: [Text]) -> PrintedNames {
-  var originals = Map<Text, Set<Text>>()
-  for name in names {
-    _ = originals.get_or_insert(printf.replace_control_chars(name), Set()).add(name)
+// Refuses two names that would print alike, since neither the registrar nor a later round could
+// tell them apart. Each is its row's first cell. A repeated name is left for the library to refuse.
+fn check_names(sheet: Sheet) {
+  var firsts = Map<Text, Size>()
+  for at, (line, cells) in sheet.rows {
+    shown = printf.replace_control_chars(cells[0])
+    (first_line, first_cells) = sheet.rows[firsts.get_or_insert(shown, at)]
+    if first_cells[0] != cells[0] {
+      message = "this name and line {first_line}'s would both print as \"{marked(shown)}\""
+      fail BadCell { line, message }
+    }
   }
+}
 
-  PrintedNames { noun, originals }
+// Returns the text with the ' marks that csv's writer for people gives it.
+fn marked(text: Str) -> Text {
+  var writer = csv.Writer.for_people(',')
+  writer.write_row([text])
+  rows = csv.rows(writer.take_text(), ',') catch _ { panic("csv reads what it wrote") }
+  rows[0][0]
+}
+
+// A list's names, under what each becomes once its control characters are replaced.
+type PrintedNames { originals: Map<Text, Text> }
+
+fn PrintedNames.new(names: [Text]) -> PrintedNames {
+  PrintedNames { originals: Map.of(names, name => (printf.replace_control_chars(name), name)) }
 }
 
 // Returns the name that was printed as this cell. One that isn't in the list is left for the
 // library to refuse.
-fn PrintedNames.original(self, cell: Str, line: Int) -> Text {
+fn PrintedNames.original(self, cell: Str) -> Text {
   printed = csv.unescape_formula(cell)
-  names = @originals.get(printed) else return printed
-  [name] = names.keys()
-    else fail BadCell { line, message: "\"{printed}\" could be either of two {@noun}" }
-  name
+  @originals.get(printed) else printed
 }
 
 data Sheet {

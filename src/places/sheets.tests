@@ -8,8 +8,8 @@ fn class_error(text: Str) -> Text {
   "none"
 }
 
-fn results_error(rows: Str, classes: [Class] = [], learners: [Learner] = []) -> Text {
-  _ = read_results("learner,lottery,class\n" + rows, classes, learners) catch e { return "{e}" }
+fn results_error(rows: Str) -> Text {
+  _ = read_results("learner,lottery,class\n" + rows, [], []) catch e { return "{e}" }
   "none"
 }
 
@@ -221,15 +221,16 @@ test "a name is found if a spreadsheet has dropped its mark" {
     == [EarlierResult { learner: "-Jo", lottery_number: 1 }]
 }
 
-test "a printed name that could be either of two is refused" {
-  names: List<Text> = ["A\tb", each("A\nb", "A\u{fffd}b")]
-  classes = names.map(name => Class { name, capacity: 1 })
-  learners = names.map(name => Learner { name, choices: [] })
-  expect results_error("A\u{fffd}b,1,\n", classes, learners)
-    == "line 2: \"A\u{fffd}b\" could be either of two learners"
-  expect results_error("Ann,1,A\u{fffd}b\n", classes, learners)
-    == "line 2: \"A\u{fffd}b\" could be either of two classes"
-  expect results_error("Ann,1,\n", classes, learners) == "none"
+test "a printed name that could be either of two is refused, but a repeated one is read" {
+  other = each("=A\nb", "=A\u{fffd}b")
+  message = "line 3: this name and line 2's would both print as \"'=A\u{fffd}b\""
+  expect class_error(class_header + "=A\tb,1,,\n\"{other}\",1,,\n") == message
+  expect read_learners("learner,groups,choices\n=A\tb,,\n\"{other}\",,\n") fails BadCell {
+    line: 3,
+    ..,
+  }
+
+  expect class_error(class_header + "A\tb,1,,\nA\tb,1,,\n") == "none"
 }
 
 test "a lottery number must be a whole number" {
