@@ -833,3 +833,50 @@ test "lists are refused if names print alike, or else the next round finds each"
       == csv.rows(first.stdout, ',')[1..].map(row => row + [row[2], ""])
   })
 }
+
+const dance = Round {
+  classes: "class,capacity,priority,reserved\n'80s Dance,1,,\n",
+  learners: "learner,groups,choices\nAnn,,'80s Dance\n'007,,\n007,,\n=1+1,,\n'=1+1,,\n",
+  results: first_results([
+    "Ann,1,'80s Dance,1,open,",
+    "'007,3,,,,",
+    "007,2,,,,",
+    "'=1+1,5,,,,",
+    "''=1+1,4,,,,",
+  ]),
+}
+
+test "an apostrophe is only doubled before a formula" with scenarios {
+  with_tool(() => {
+    printed = first_round("assign", dance.classes, dance.learners).stdout
+    expect printed.replace("\"", "") == dance.results
+  })
+}
+
+test "a later round finds a name by its right spelling, or by the doubled one" with scenarios {
+  doubled = dance.results.replace("'80s", "''80s").replace("'007", "''007")
+  round = Round { ..dance, results: each(dance.results, doubled) }
+  with_tool(() => {
+    expect round.printed("assign").replace("\"", "").lines() == [
+      later_header,
+      "Ann,1,'80s Dance,1,open,,'80s Dance,",
+      "'007,3,,,,,,",
+      "007,2,,,,,,",
+      "'=1+1,5,,,,,,",
+      "''=1+1,4,,,,,,",
+    ]
+  })
+}
+
+test "a name that has left the lists isn't taken for one without its apostrophe" with scenarios {
+  renamed = Round {
+    ..dance,
+    classes: dance.classes.replace("'80s", "80s"),
+    learners: dance.learners.replace("'80s", "80s"),
+  }
+
+  with_tool(() => {
+    expect renamed.run("assign")
+      == refusal(1, `"'80s Dance" is in the earlier results, but isn't a class`)
+  })
+}
