@@ -250,3 +250,76 @@ test "a condition is read like the other columns" (seed: Int) {
     Class { name: "Yoga", capacity: 1 },
   ]
 }
+
+// Returns every name of up to four of these pieces.
+fn names_from(pieces: [Str]) -> List<Text> {
+  var names = List<Text>(), shorter: List<Text> = [""]
+  for _ in 0..4 {
+    shorter = shorter.flat_map(start => pieces.map(piece => start + piece))
+    names += shorter
+  }
+
+  names
+}
+
+// Returns the cell that's written for this name, which has to be the same in every column.
+fn cell_for(name: Str) -> Text {
+  outcome = Outcome {
+    learner: name,
+    lottery_number: 1,
+    placement: places.Placement { class: name, choice: 1, place: :reserved(name) },
+    misses: [],
+    earlier: EarlierResult { learner: name, lottery_number: 1, class: name },
+  }
+
+  row = csv.rows(write_outcomes([outcome], is_later_round: true), ',')[1]
+  expect row == [row[0], "1", row[0], "1", "reserved", row[0], row[0], ""]
+  row[0]
+}
+
+// A spreadsheet may start a cell after a comma or a semicolon too, and skip the quotes there.
+fn with_marks_by_hand(name: Str) -> Text {
+  var cell = "", may_start = true
+  for (at, c) in unicode.char_indices(name) {
+    next = name[at..].trim_start_chars("'")
+    if may_start and ["=", "＠", "-"].any(sign => next.starts_with(sign)) { cell.add("'") }
+    cell.push_char(c)
+    may_start = c is ',' | ';' or (may_start and c == '"')
+  }
+
+  cell
+}
+
+test "a mark is added just before a formula, or before one that has marks already" {
+  for name in names_from(["'", "=", "＠", "-a", ",", ";", "\"", "7", "true", "Sep="]) {
+    expect cell_for(name) == with_marks_by_hand(name)
+  }
+}
+
+test "a signed number isn't a formula, so neither it nor its apostrophe gets a mark" {
+  name = each("", "'", "''", "a,'") + each("-5", "+1.5", "+44 20 7946")
+  expect cell_for(name) == name
+}
+
+fn learner_found(cell: Str, names: [Text]) -> Text {
+  text = "learner,lottery,class\n\"{cell.replace("\"", "\"\"")}\",1,\n"
+  read_results(text, [], names.map(name => Learner { name, choices: [] }))[0].learner
+}
+
+test "a cell finds the name that's printed that way, or else one that was, or is spelled so" {
+  for name in names_from(["'", "=", "-", ",", "\"", "7", "a", "sep="]) {
+    var writer = csv.Writer.for_people(',')
+    writer.write_row([name])
+    before = csv.rows(writer.take_text(), ',')[0][0]
+    expect learner_found(before, [name]) == name
+    expect learner_found(name, [name]) == name
+
+    longer = "'{name}"
+    for each_name in [name, longer] {
+      expect learner_found(cell_for(each_name), [name, longer]) == each_name
+    }
+
+    // A name that isn't in the list is handed on as it's spelled, for the library to refuse.
+    if cell_for(longer) != before { expect learner_found(cell_for(longer), [name]) == longer }
+  }
+}
