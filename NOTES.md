@@ -43,7 +43,7 @@ A *keeper* is a learner who ends a later round in the class that they had before
 - The files are UTF-8, with commas between cells. Every column but `only for` is required, even if it's empty. Headings may be in any order or case, and other columns and empty rows are ignored. So a misspelled `only for` heading leaves every class open to everyone, with a warning. The heading of a column that's read can't be repeated, and a row that isn't empty needs a cell for each heading.
 - The warning about an ignored column gives its heading as written, trimmed, even if that's empty. Two columns with one heading get a warning each. Lists that are refused get no warnings.
 - In the files, a name of a class or a group can't have a semicolon, and a reserved group's can't have `=`.
-- `assign` lists learners in the order given, and puts a `'` before a cell that a spreadsheet would run as a formula.
+- `assign` lists learners in the order given, and in any column adds a `'` only to disarm a formula, or to keep a name such as `'=1+1` apart from a disarmed one. A formula may also start after a comma or a semicolon within a cell. A signed number such as `-5` isn't one.
 - In both commands' results, a line break, another control character or a direction mark in a name is shown as U+FFFD. The lottery uses the name as it was given.
 - In every round, both commands refuse two learners, or two classes, that would be printed as the same text. The message gives that text and both lines. The library accepts them.
 
@@ -55,6 +55,6 @@ A *keeper* is a learner who ends a later round in the class that they had before
 - Kinds of place are worked out afresh among those in the class, and keepers have no advantage in that. So a keeper's kind may change. Even with unchanged lists, a learner in two groups may be said to use their other reserve.
 - An explanation counts a full class's kept places first. Its other lines count only the places that weren't kept.
 - These are refused: a learner or class in the earlier results that isn't in the lists, a learner who's in them twice, lottery numbers that aren't 1 to their number of learners once each, and a class with fewer places than learners who may keep one. That counts those who would have moved to a better class.
-- A name in RESULTS finds the learner or class that `assign` would print that way. It's also found without the `'` that disarms a formula.
+- A name in RESULTS finds the learner or class that `assign` would print that way. Failing that, it's read as an older file's spelling, which has a further `'` in names such as `'007`. It's also found without the `'` that `assign` added. So if the lists have both `'007` and `''007`, an older file's `''007` is taken for the second.
 - A later round doesn't check that RESULTS is the latest, or whole. Given an older round's file, or one that has lost the rows with the highest lottery numbers, it takes the missing learners for late applicants, and their places aren't kept.
 - RESULTS may have headings and no rows. Then everyone is a late applicant.

@@ -73,7 +73,7 @@ Keep what `assign` printed, bring the two lists up to date, and give both comman
 
 `was` is the earlier class. `change` is `new` for a late applicant, and otherwise `placed`, `moved`, `left` or empty. That output is the next round's RESULTS. Write it to a new file, since the shell's `>` would empty the old one before it's read.
 
-Only the columns `learner`, `lottery` and `class` are read. Every learner and class in them has to be in the lists, spelled the same, and each class needs a place for everyone who may keep one. So use the latest file as it was printed, and not one that a spreadsheet has saved.
+Only the columns `learner`, `lottery` and `class` are read. Every learner and class in them has to be in the lists, spelled the same, and each class needs a place for everyone who may keep one. So use the latest file as it was printed, and not one that a spreadsheet has saved. `assign` puts a `'` before a name that a spreadsheet would run as a formula, and a later round takes it off again. An older file that has `''80s Dance` for `'80s Dance` is still read.
 
 ## The library
 `places.assign` returns each learner's class, their kind of place, and who has the places in each better choice. It fails with a `places.Problem` if the lists have a mistake. It reads and writes nothing. Add it to your project with `stet add DIR center/places`, where DIR is this folder:
@@ -149,6 +149,7 @@ The proofs start at the lists and stop at the outcomes, so they don't cover the 
 - The words of an explanation, and that they carry the outcome's numbers.
 - Carrying one round's outcomes to the next, by `places.results_of` or through RESULTS, including names that were altered for printing, and refusing those that would print alike.
 - Reading and writing the files, the `was` and `change` columns, and the command's options and exit codes.
+- That a `'` is added only to disarm a formula, or to keep a name apart from a disarmed one.
 - That a name can't add lines to what's printed, or send commands to a terminal.
 - That another project can add the library, and run the example above.
 

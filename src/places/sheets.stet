@@ -1,8 +1,8 @@
 // Reads classes, learners and earlier results from CSV, and writes outcomes as CSV.
 import csv
 import places { Class, EarlierResult, Learner, Outcome, Reserve }
-import printf
 import unicode
+import ./spelling
 
 pub data BadCell { line: Int, message: Text }
 
@@ -61,8 +61,8 @@ pub fn read_learners(text: Str) -> List<Learner> {
 // Reads what `write_outcomes` wrote in the last round, with the names as these lists have them.
 // They come from `read_classes` and `read_learners`, so no two of their names print alike.
 pub fn read_results(text: Str, classes: [Class], learners: [Learner]) -> List<EarlierResult> {
-  class_names = PrintedNames(classes.map(class => class.name))
-  learner_names = PrintedNames(learners.map(learner => learner.name))
+  class_names = spelling.Names(classes.map(class => class.name))
+  learner_names = spelling.Names(learners.map(learner => learner.name))
   var results = List<EarlierResult>()
   for (line, cells) in read_sheet(text, ["learner", "lottery", "class"]).rows {
     [name, number, had] = cells else panic("a row has a cell for each column")
@@ -84,35 +84,13 @@ pub fn read_results(text: Str, classes: [Class], learners: [Learner]) -> List<Ea
 fn check_names(sheet: Sheet) {
   var firsts = Map<Text, Size>()
   for at, (line, cells) in sheet.rows {
-    shown = printf.replace_control_chars(cells[0])
-    (first_line, first_cells) = sheet.rows[firsts.get_or_insert(shown, at)]
+    (first_line, first_cells) = sheet.rows[firsts.get_or_insert(spelling.shown(cells[0]), at)]
     if first_cells[0] != cells[0] {
-      message = "this name and line {first_line}'s would both print as \"{marked(shown)}\""
+      printed = spelling.printed(cells[0])
+      message = "this name and line {first_line}'s would both print as \"{printed}\""
       fail BadCell { line, message }
     }
   }
-}
-
-// Returns the text with the ' marks that csv's writer for people gives it.
-fn marked(text: Str) -> Text {
-  var writer = csv.Writer.for_people(',')
-  writer.write_row([text])
-  rows = csv.rows(writer.take_text(), ',') catch _ { panic("csv reads what it wrote") }
-  rows[0][0]
-}
-
-// A list's names, under what each becomes once its control characters are replaced.
-type PrintedNames { originals: Map<Text, Text> }
-
-fn PrintedNames.new(names: [Text]) -> PrintedNames {
-  PrintedNames { originals: Map.of(names, name => (printf.replace_control_chars(name), name)) }
-}
-
-// Returns the name that was printed as this cell. One that isn't in the list is left for the
-// library to refuse.
-fn PrintedNames.original(self, cell: Str) -> Text {
-  printed = csv.unescape_formula(cell)
-  @originals.get(printed) else printed
 }
 
 data Sheet {
@@ -202,8 +180,7 @@ fn read_reserve(item: Str) -> Reserve? {
 }
 
 pub fn write_outcomes(outcomes: [Outcome], is_later_round: Bool = false) -> Text {
-  // The registrar will open this in a spreadsheet, which mustn't run a name as a formula.
-  var writer = csv.Writer.for_people(',', line_ending: :lf)
+  var writer = spelling.Writer()
   var headings: List<Text> = ["learner", "lottery", "class", "choice", "place", "reserved for"]
   if is_later_round { headings += ["was", "change"] }
   writer.write_row(headings)
@@ -224,8 +201,7 @@ pub fn write_outcomes(outcomes: [Outcome], is_later_round: Bool = false) -> Text
       cells += [outcome.earlier?.class else "", change_in(outcome)]
     }
 
-    // Learners type their own names, so one could otherwise rewrite other rows on a terminal.
-    writer.write_row(cells.map(cell => printf.replace_control_chars(cell)))
+    writer.write_row(cells)
   }
 
   writer.take_text()
