@@ -137,6 +137,8 @@ These hold of `places.assign_after`, for any earlier results as well. A *keeper*
   - Reserves are only filled as far as that leaves room for every keeper. A member may be turned away while a weaker keeper has a reserved place.
   - A reason counts the kept places separately, and its other numbers leave them out.
 
+Given a round's lists and outcomes, the list that `places.unmet_conditions` returns has every learner who is in a class whose condition they don't meet, with that class, and nobody else. By the promises above, only a keeper can be. That it returns a list for every round, in the order given and with no repeats, is only tested, and so is the warning that `assign` makes of it.
+
 The proofs start at the lists and stop at the outcomes, so they don't cover the files or the wording. They take the earlier results as given: a learner who's left out of those is a late applicant, and can lose their place. They assume that memory doesn't run out, and that Stet's standard library, including its SHA-256, does what it says.
 
 ## What's only tested

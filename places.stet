@@ -86,6 +86,10 @@ pub fn unmet_conditions(
   learners: [Learner],
   outcomes: [Outcome],
 ) -> List<UnmetCondition> {
+  claim if classes.all_distinct(class => class.name) {
+    promises.names_unmet_conditions(result, classes, learners, outcomes)
+  }
+
   conditions.unmet(classes, learners, outcomes)
 }
 

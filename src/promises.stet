@@ -1,6 +1,7 @@
-// What `places.assign` and `places.assign_after` promise the registrar. These rules read only the
-// lists that they're given and the outcomes that they return, and share none of their code.
+// What the functions in places.stet promise the registrar. These rules read only the lists that
+// they're given and the outcomes that they return, and share none of their code.
 import sha256
+import ./conditions { UnmetCondition }
 import ./enrollment { Class, Learner, Reserve }
 import ./matcher { Outcome, Place }
 import ./reasons { Miss, Rivals }
@@ -198,6 +199,39 @@ pub spec fn keeps_condition(class: Class, all: [Candidate]) -> Bool {
   every one in all {
     if one.place is not none { meets_condition(one.groups, class) or one.is_keeper }
   }
+}
+
+// The list names everyone who has a place in a class whose condition they don't meet, with that
+// class, and nobody else.
+pub spec fn names_unmet_conditions(
+  list: [UnmetCondition],
+  classes: [Class],
+  learners: [Learner],
+  outcomes: [Outcome],
+) -> Bool {
+  outcomes.size == learners.size
+    and (every row, outcome in outcomes {
+      every class in classes {
+        if lacks_condition(learners[row], outcome, class) {
+          any entry in list {
+            entry.learner == learners[row].name and entry.class == class.name
+          }
+        }
+      }
+    })
+    and every entry in list {
+      any row, outcome in outcomes {
+        entry.learner == learners[row].name and any class in classes {
+          entry.class == class.name and lacks_condition(learners[row], outcome, class)
+        }
+      }
+    }
+}
+
+pub spec fn lacks_condition(learner: Learner, outcome: Outcome, class: Class) -> Bool {
+  outcome.placement is some(got)
+    and got.class == class.name
+    and not meets_condition(learner.groups, class)
 }
 
 // A place is only called released if the open ones are all held, and by stronger learners.
