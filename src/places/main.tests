@@ -880,3 +880,28 @@ test "a name that has left the lists isn't taken for one without its apostrophe"
       == refusal(1, `"'80s Dance" is in the earlier results, but isn't a class`)
   })
 }
+
+test "a warning about a column, a keeper or a spelling is one line, whatever it quotes"
+    with scenarios {
+  mark = each("\n", "\r", "\u{1b}", "\u{9b}", "\u{202e}")
+  keeper = Round {
+    ..mended,
+    learners: mended.learners.replace("Ann", "\"A{mark}n\""),
+    results: mended.results.replace("Ann", "A�n"),
+  }
+
+  with_tool(() => {
+    for ran in [
+      first_round("assign", gentle("\"only{mark}for\""), gentle_learners),
+      keeper.run("assign"),
+      first_round(
+        "assign",
+        just_art + "Yoga,1,\"a{mark}a;A{mark}a\",\n",
+        "learner,groups,choices\nAnn,\"a{mark}a;A{mark}a\",\n",
+      ),
+    ] {
+      expect ran.exit_code == 0 and ran.stderr.starts_with("places: warning: ")
+      expect not ran.stderr.trim_suffix("\n").chars.any(c => c.is_unsafe_to_print())
+    }
+  })
+}
