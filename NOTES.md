@@ -55,6 +55,6 @@ A *keeper* is a learner who ends a later round in the class that they had before
 - Kinds of place are worked out afresh among those in the class, and keepers have no advantage in that. So a keeper's kind may change. Even with unchanged lists, a learner in two groups may be said to use their other reserve.
 - An explanation counts a full class's kept places first. Its other lines count only the places that weren't kept.
 - These are refused: a learner or class in the earlier results that isn't in the lists, a learner who's in them twice, lottery numbers that aren't 1 to their number of learners once each, and a class with fewer places than learners who may keep one. That counts those who would have moved to a better class.
-- A name in RESULTS finds the learner or class that `assign` would print that way. Failing that, it's read as an older file's spelling, which has a further `'` in names such as `'007`. It's also found without the `'` that `assign` added. So if the lists have both `'007` and `''007`, an older file's `''007` is taken for the second.
+- A name in RESULTS finds the learner or class that `assign` would print that way. Failing that, it's read as an older file's spelling, which has a further `'` in names such as `'007`. So if the lists have both `'007` and `''007`, an older file's `''007` is taken for the second. A name is also found without the `'` that `assign` added.
 - A later round doesn't check that RESULTS is the latest, or whole. Given an older round's file, or one that has lost the rows with the highest lottery numbers, it takes the missing learners for late applicants, and their places aren't kept.
 - RESULTS may have headings and no rows. Then everyone is a late applicant.

@@ -50,6 +50,8 @@ pub fn Names.original(self, cell: Str) -> Text {
   @originals.get(cell) else unmarked
 }
 
+// Returns what's shown for the name, with a shield inside any "sep=", and before leading
+// apostrophes that no formula follows.
 fn shielded(name: Str) -> Text {
   var text = shown(name)
   if text.has('=') {
