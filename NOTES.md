@@ -21,40 +21,36 @@ A *keeper* is a learner who ends a later round in the class that they had before
 13. Whatever `assign` prints is accepted by a later round with the same lists, and each name in it finds the learner or class that it stood for.
 
 ## Other rules
-- Reserved places fill before open ones. So a reserve is a guaranteed minimum: a member who would have won an open place anyway still uses a reserved one.
-- One lottery breaks the ties in all classes. It's drawn from a seed that the registrar gives.
-- A learner who qualifies for two reserves of a class uses one place, in whichever reserve lets the most reserved places go to members.
-- Priority groups aren't a condition of entry. Anyone may rank any class, and a learner in none of its priority groups comes after those who are in one.
-- A learner may list a class whose condition they don't meet. They go on to their next choice, and their choices keep their numbers. They have no claim on any of its places, even one that's empty or reserved for a group of theirs.
-- Meeting a condition gives no priority.
-- A missed choice whose condition the learner doesn't meet is explained in one line, whether or not the class is full or has any places. It gives the groups in the class's order.
-- For the warnings about groups, a class names the groups in its priorities, its reserves and its condition.
-- Groups that differ only in case get one warning, which names each spelling in the order of their code points. That goes by Unicode's full case folding, so `ß` matches `SS` and `ss`. For Turkish, `ı`, `I`, `i` and `İ` all match.
-- Names that differ only in case, by an invisible character or in how an accent is encoded are different learners, with no warning, so long as they're printed as different text.
-- `assign`'s CSV only disarms formulas. It doesn't stop a spreadsheet from changing a name, such as the student number 007 into 7.
-- An explanation gives exact counts, even where they reveal that everyone in a class is in a reserved group.
-- Names of learners, classes and groups must match exactly, including their case. The command trims the spaces around them.
-- These are refused: a class or learner with no name or a repeated one, a choice that's unknown or repeated, a group that's repeated in one class's priorities, in its reserves or in its condition, and reserves that add up to more than the capacity.
-- A class may have no places, and a learner may make no choices. A reserved group needn't be a priority group.
-- A learner in several priority groups stands in the best of them.
-- Among those who have no reserved place, the strongest are said to have the open places, and the rest the released ones.
-- The order of a class's reserves never changes who gets in, but it can change which reserve a learner in two groups is said to use.
-- An explanation counts the learners who came first, and never names them.
-- The files are UTF-8, with commas between cells. Every column but `only for` is required, even if it's empty. Headings may be in any order or case, and other columns and empty rows are ignored. So a misspelled `only for` heading leaves every class open to everyone, with a warning. The heading of a column that's read can't be repeated, and a row that isn't empty needs a cell for each heading.
-- The warning about an ignored column gives its heading as written, trimmed, even if that's empty. Two columns with one heading get a warning each. Lists that are refused get no warnings.
-- In the files, a name of a class or a group can't have a semicolon, and a reserved group's can't have `=`.
-- `assign` lists learners in the order given, and in any column adds a `'` only to disarm a formula, or to keep a name such as `'=1+1` apart from a disarmed one. A formula may also start after a comma or a semicolon within a cell. A signed number such as `-5` isn't one.
-- In both commands' results, a line break, another control character or a direction mark in a name is shown as U+FFFD. The lottery uses the name as it was given.
-- In every round, both commands refuse two learners, or two classes, that would be printed as the same text. The message gives that text and both lines. The library accepts them.
+These add to what SPEC.md and README.md say.
+
+### The lists
+- These are refused: a class or learner with no name or a repeated one, a choice that's unknown or repeated, a group that's repeated in one class's priorities, in its reserves or in its condition, and reserves that add up to more than the capacity. A class may have no places, a learner may make no choices, and a reserved group needn't be a priority group.
+- Names of learners, classes and groups must match exactly, once the command has trimmed the spaces around them. So names that differ only in case, by an invisible character or in how an accent is encoded are different learners, with no warning, unless they would print alike.
+
+### Places and explanations
+- A learner stands in the best of a class's priority groups that they're in. One who is in none may still rank the class, and comes after those who are.
+- A reserve is a guaranteed minimum: a member who would have won an open place anyway still uses a reserved one.
+- A learner who qualifies for two reserves of a class uses one place. Which reserve they're said to use can change with the order of the reserves, or in a later round, even one with unchanged lists.
+- An explanation counts the learners who came first, and never names them. The counts are exact, even where they reveal that everyone in a class is in a reserved group. Kept places are counted first.
+- A missed choice whose condition the learner doesn't meet keeps its number among their choices. It's explained in one line, whether or not the class is full or has any places.
 
 ### Later rounds
-- Everyone in the earlier results keeps their lottery number, even after withdrawing. Late applicants take the next numbers, in the usual order under this round's seed.
-- A learner who drops their earlier class from their choices has no claim to keep it. One who only ranks it lower still has.
-- A learner who still lists their earlier class may keep it without meeting its condition, and is then a keeper like any other. Once they've left it, they need to meet the condition to get back in.
-- The places that aren't kept go first to those who let one more reserved place be filled by a member, counting the keepers and any moves between reserves, and then to the rest. Within each, priority and then lottery number decide.
-- Kinds of place are worked out afresh among those in the class, and keepers have no advantage in that. So a keeper's kind may change. Even with unchanged lists, a learner in two groups may be said to use their other reserve.
-- An explanation counts a full class's kept places first. Its other lines count only the places that weren't kept.
 - These are refused: a learner or class in the earlier results that isn't in the lists, a learner who's in them twice, lottery numbers that aren't 1 to their number of learners once each, and a class with fewer places than learners who may keep one. That counts those who would have moved to a better class.
-- A name in RESULTS finds the learner or class that `assign` would print that way. Failing that, it's read as an older file's spelling, which has a further `'` in names such as `'007`. So if the lists have both `'007` and `''007`, an older file's `''007` is taken for the second. A name is also found without the `'` that `assign` added.
-- A later round doesn't check that RESULTS is the latest, or whole. Given an older round's file, or one that has lost the rows with the highest lottery numbers, it takes the missing learners for late applicants, and their places aren't kept.
-- RESULTS may have headings and no rows. Then everyone is a late applicant.
+- A learner who withdraws still keeps their lottery number. Late applicants are drawn under the new round's seed.
+- A learner who has left a class has no claim to keep it, and needs to meet its condition to get back in.
+- Keepers have no advantage when the kinds of place are worked out.
+- A later round doesn't check that RESULTS is the latest, or whole. It accepts an older round's file, one that has lost the rows with the highest lottery numbers, or one with just the headings, and takes the missing learners for late applicants.
+
+### The files
+- The files are UTF-8, with commas between cells. Every column but `only for` is required, even if it's empty. Headings may be in any order or case, and other columns and empty rows are ignored. The heading of a column that's read can't be repeated, and a row that isn't empty needs a cell for each heading.
+- In the files, a name of a class or a group can't have a semicolon, and a reserved group's can't have `=`.
+- `assign` lists learners in the order given.
+- `assign` disarms a formula in any column, even one that starts after a comma or a semicolon within a cell. A signed number such as `-5` isn't one. It doesn't stop a spreadsheet from changing a name in other ways, such as the student number 007 into 7.
+- The lottery uses a name as it was given, and not as it's printed. The refusal of names that would print alike gives the printed text and both lines. The library accepts such names.
+- A name in RESULTS finds the learner or class that `assign` would print that way. Failing that, it's read as an older file's spelling, and failing that, as a name that has lost the `'` that `assign` added. So if the lists have both `'007` and `''007`, an older file's `''007` is taken for the second.
+
+### Warnings
+- Lists that are refused get no warnings.
+- For the warnings about groups, a class names the groups in its priorities, its reserves and its condition.
+- Groups that differ only in case get one warning, which names each spelling in the order of their code points. That goes by Unicode's full case folding, so `ß` matches `SS` and `ss`. For Turkish, `ı`, `I`, `i` and `İ` all match.
+- The warning about an ignored column gives its heading as written, trimmed, even if that's empty. Two columns with one heading get a warning each.
