@@ -1,7 +1,6 @@
 import random
 import ../samples { mixed_terms, spring_term, summer_term }
-
-const class_header = "class,capacity,priority,reserved\n"
+import ./harness { class_header, earlier_header, learner_header, round_of, spring_results }
 
 fn class_error(text: Str) -> Text {
   _ = read_classes(text) catch e { return "{e}" }
@@ -9,7 +8,7 @@ fn class_error(text: Str) -> Text {
 }
 
 fn results_error(rows: Str) -> Text {
-  _ = read_results("learner,lottery,class\n" + rows, [], []) catch e { return "{e}" }
+  _ = read_results(earlier_header + rows, [], []) catch e { return "{e}" }
   "none"
 }
 
@@ -21,21 +20,9 @@ test "classes are read with their priority groups and reserves" {
 
 test "a term reads back as it was written, with every list in its order" {
   for term in mixed_terms(200) {
-    var classes = class_header.replace("\n", ",only for\n"), learners = "learner,groups,choices\n"
-    for class in term.classes {
-      priority = class.priority.join("; ")
-      reserved = class.reserves.map(reserve => "{reserve.group}={reserve.places}").join("; ")
-      classes.add(
-        " {class.name} , {class.capacity} ,{priority},{reserved},{class.only_for.join("; ")}\n"
-      )
-    }
-
-    for learner in term.learners {
-      learners.add("{learner.name},{learner.groups.join(";")},{learner.choices.join(";")}\n")
-    }
-
-    expect read_classes(classes).classes == term.classes
-    expect read_learners(learners) == term.learners
+    round = round_of(term)
+    expect read_classes(round.classes).classes == term.classes
+    expect read_learners(round.learners) == term.learners
   }
 }
 
@@ -71,21 +58,13 @@ test "a class that nobody could choose is refused" {
 
 test "any text is read or refused, with no panic" (text: Text) {
   _ = class_error(class_header + text)
-  _ = read_learners("learner,groups,choices\n" + text) catch _ { [] }
+  _ = read_learners(learner_header + text) catch _ { [] }
   _ = results_error(text)
 }
 
 test "outcomes are written a row for each learner" {
   term = spring_term()
-  expect write_outcomes(places.assign(term.classes, term.learners, term.seed)) == """
-    learner,lottery,class,choice,place,reserved for
-    Ann,2,Yoga,2,open,
-    Bob,1,Art,1,released,
-    Cy,3,Art,2,reserved,out of work
-    Dee,5,Art,1,open,
-    Zoë,4,,,,
-
-    """
+  expect write_outcomes(places.assign(term.classes, term.learners, term.seed)) == spring_results
 }
 
 test "each row has its own outcome's lottery number, class, choice and place" {
@@ -111,7 +90,7 @@ test "a name can't run as a formula" {
 }
 
 test "an empty row is ignored above the headings, and when it's short" {
-  text = each(",,\nlearner,groups,choices\nAnn,,Art\n", "learner,groups,choices\nAnn,,Art\n \n")
+  text = each(",,\nlearner,groups,choices\nAnn,,Art\n", learner_header + "Ann,,Art\n \n")
   expect read_learners(text) == [Learner { name: "Ann", choices: ["Art"] }]
 }
 
@@ -177,7 +156,7 @@ test "a repeated column that's needed is refused, and so is a row of the wrong l
     "learner,groups,choices,{each("choices", " Choices")}\nAnn,,Art,Yoga\n"
   ) fails csv.ParseError { line: 1, kind: :duplicate_column }
   expect read_learners(
-    "learner,groups,choices\n{each("Ann,,Art,Yoga", "Ann,Art")}\n"
+    learner_header + "{each("Ann,,Art,Yoga", "Ann,Art")}\n"
   ) fails csv.ParseError { line: 2, kind: :wrong_cell_count }
 }
 
@@ -207,17 +186,12 @@ test "a name that was altered for printing still finds its learner or class" (ty
 }
 
 test "names that differ only in the marks of a formula are told apart" {
-  var names = List<Text>(), shorter: List<Text> = [""]
-  for _ in 0..4 {
-    shorter = shorter.flat_map(start => "'=-+@,;\" 1a\t".char_list().map(c => "{start}{c}"))
-    names += shorter.filter(name => unicode.trim(name) == name)
-  }
-
-  expect_found_again(names)
+  names = names_from(["'", "=", "-", "+", "@", ",", ";", "\"", " ", "1", "a", "\t"])
+  expect_found_again(names.filter(name => unicode.trim(name) == name))
 }
 
 test "a name is found if a spreadsheet has dropped its mark" {
-  expect read_results("learner,lottery,class\n-Jo,1,\n", [], [Learner { name: "-Jo", choices: [] }])
+  expect read_results(earlier_header + "-Jo,1,\n", [], [Learner { name: "-Jo", choices: [] }])
     == [EarlierResult { learner: "-Jo", lottery_number: 1 }]
 }
 
@@ -225,10 +199,7 @@ test "a printed name that could be either of two is refused, but a repeated one 
   other = each("=A\nb", "=A\u{fffd}b")
   message = "line 3: this name and line 2's would both print as \"'=A\u{fffd}b\""
   expect class_error(class_header + "=A\tb,1,,\n\"{other}\",1,,\n") == message
-  expect read_learners("learner,groups,choices\n=A\tb,,\n\"{other}\",,\n") fails BadCell {
-    line: 3,
-    ..,
-  }
+  expect read_learners(learner_header + "=A\tb,,\n\"{other}\",,\n") fails BadCell { line: 3, .. }
 
   expect class_error(class_header + "A\tb,1,,\nA\tb,1,,\n") == "none"
 }
@@ -302,7 +273,7 @@ test "a signed number isn't a formula, so neither it nor its apostrophe gets a m
 }
 
 fn learner_found(cell: Str, names: [Text]) -> Text {
-  text = "learner,lottery,class\n\"{cell.replace("\"", "\"\"")}\",1,\n"
+  text = earlier_header + "\"{cell.replace("\"", "\"\"")}\",1,\n"
   read_results(text, [], names.map(name => Learner { name, choices: [] }))[0].learner
 }
 
