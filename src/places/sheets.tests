@@ -2,7 +2,7 @@ import random
 import ../samples { mixed_terms, spring_term, summer_term }
 import ./harness { class_header, earlier_header, learner_header, round_of, spring_results }
 
-fn class_error(text: Str) -> Text {
+pub fn class_error(text: Str) -> Text {
   _ = read_classes(text) catch e { return "{e}" }
   "none"
 }
@@ -82,11 +82,6 @@ test "each row has its own outcome's lottery number, class, choice and place" {
       "{start},{got.class},{got.choice},{kind}"
     })
   }
-}
-
-test "a name can't run as a formula" {
-  outcome = Outcome { learner: "=1+1", lottery_number: 1, placement: none, misses: [] }
-  expect write_outcomes([outcome]).contains("'=1+1")
 }
 
 test "an empty row is ignored above the headings, and when it's short" {
@@ -171,39 +166,6 @@ test "a later round's rows say what each learner had, and what changed" {
   expect read_results(written, term.classes, term.learners) == places.results_of(outcomes)
 }
 
-// Gives each name to a class and to its one learner, and reads their results back.
-fn expect_found_again(names: [Text]) {
-  classes = names.map(name => Class { name, capacity: 1 })
-  learners = names.map(name => Learner { name, choices: [name] })
-  outcomes = places.assign(classes, learners, "spring")
-  written = write_outcomes(outcomes, is_later_round: each(false, true))
-  expect read_results(written, classes, learners) == places.results_of(outcomes)
-}
-
-test "a name that was altered for printing still finds its learner or class" (typed: Text) {
-  name = unicode.trim(typed)
-  if not name.is_empty() { expect_found_again([name]) }
-}
-
-test "names that differ only in the marks of a formula are told apart" {
-  names = names_from(["'", "=", "-", "+", "@", ",", ";", "\"", " ", "1", "a", "\t"])
-  expect_found_again(names.filter(name => unicode.trim(name) == name))
-}
-
-test "a name is found if a spreadsheet has dropped its mark" {
-  expect read_results(earlier_header + "-Jo,1,\n", [], [Learner { name: "-Jo", choices: [] }])
-    == [EarlierResult { learner: "-Jo", lottery_number: 1 }]
-}
-
-test "a printed name that could be either of two is refused, but a repeated one is read" {
-  other = each("=A\nb", "=A\u{fffd}b")
-  message = "line 3: this name and line 2's would both print as \"'=A\u{fffd}b\""
-  expect class_error(class_header + "=A\tb,1,,\n\"{other}\",1,,\n") == message
-  expect read_learners(learner_header + "=A\tb,,\n\"{other}\",,\n") fails BadCell { line: 3, .. }
-
-  expect class_error(class_header + "A\tb,1,,\nA\tb,1,,\n") == "none"
-}
-
 test "a lottery number must be a whole number" {
   expect results_error("Ann,{each("", "-1", "1.0", "one", "99999999999999999999")},\n")
     == `line 2: the lottery number of "Ann" must be a whole number, 1 or more`
@@ -220,77 +182,4 @@ test "a condition is read like the other columns" (seed: Int) {
     Class { name: "Art", capacity: 1, only_for: ["over 60", "a=b"] },
     Class { name: "Yoga", capacity: 1 },
   ]
-}
-
-// Returns every name of up to four of these pieces.
-fn names_from(pieces: [Str]) -> List<Text> {
-  var names = List<Text>(), shorter: List<Text> = [""]
-  for _ in 0..4 {
-    shorter = shorter.flat_map(start => pieces.map(piece => start + piece))
-    names += shorter
-  }
-
-  names
-}
-
-// Returns the cell that's written for this name, which has to be the same in every column.
-fn cell_for(name: Str) -> Text {
-  outcome = Outcome {
-    learner: name,
-    lottery_number: 1,
-    placement: places.Placement { class: name, choice: 1, place: :reserved(name) },
-    misses: [],
-    earlier: EarlierResult { learner: name, lottery_number: 1, class: name },
-  }
-
-  row = csv.rows(write_outcomes([outcome], is_later_round: true), ',')[1]
-  expect row == [row[0], "1", row[0], "1", "reserved", row[0], row[0], ""]
-  row[0]
-}
-
-// A spreadsheet may start a cell after a comma or a semicolon too, and skip the quotes there.
-fn with_marks_by_hand(name: Str) -> Text {
-  var cell = "", may_start = true
-  for (at, c) in unicode.char_indices(name) {
-    next = name[at..].trim_start_chars("'")
-    if may_start and ["=", "＠", "-"].any(sign => next.starts_with(sign)) { cell.add("'") }
-    cell.push_char(c)
-    may_start = c is ',' | ';' or (may_start and c == '"')
-  }
-
-  cell
-}
-
-test "a mark is added just before a formula, or before one that has marks already" {
-  for name in names_from(["'", "=", "＠", "-a", ",", ";", "\"", "7", "true", "Sep="]) {
-    expect cell_for(name) == with_marks_by_hand(name)
-  }
-}
-
-test "a signed number isn't a formula, so neither it nor its apostrophe gets a mark" {
-  name = each("", "'", "''", "a,'") + each("-5", "+1.5", "+44 20 7946")
-  expect cell_for(name) == name
-}
-
-fn learner_found(cell: Str, names: [Text]) -> Text {
-  text = earlier_header + "\"{cell.replace("\"", "\"\"")}\",1,\n"
-  read_results(text, [], names.map(name => Learner { name, choices: [] }))[0].learner
-}
-
-test "a cell finds the name that's printed that way, or else one that was, or is spelled so" {
-  for name in names_from(["'", "=", "-", ",", "\"", "7", "a", "sep="]) {
-    var writer = csv.Writer.for_people(',')
-    writer.write_row([name])
-    before = csv.rows(writer.take_text(), ',')[0][0]
-    expect learner_found(before, [name]) == name
-    expect learner_found(name, [name]) == name
-
-    longer = "'{name}"
-    for each_name in [name, longer] {
-      expect learner_found(cell_for(each_name), [name, longer]) == each_name
-    }
-
-    // A name that isn't in the list is handed on as it's spelled, for the library to refuse.
-    if cell_for(longer) != before { expect learner_found(cell_for(longer), [name]) == longer }
-  }
 }
