@@ -48,3 +48,11 @@ Bob, lottery number 1
   You have a place in Yoga, your choice 2. It's an open place.
   Choice 1, Art, is only for members of "returning" or "out of work".
 END
+
+# Every write to /dev/full fails as on a full disk. Not every system has it.
+if [ -c /dev/full ]; then
+  code=0
+  "$PROGRAM" assign classes.csv learners.csv --seed spring > /dev/full 2> errors || code=$?
+  test "$code" -eq 3
+  tail -n 1 errors | grep -q '^places: the output is incomplete: '
+fi

@@ -1,7 +1,7 @@
 // The command's options and exit codes. These tests run the real main on a simulated machine, as do
 // those of each other subject in this folder.
 import server/scenarios { CommandResult, run_command }
-import ./harness { Round, first_results, learner_header, one_place, refusal }
+import ./harness { Round, class_header, first_results, learner_header, one_place, refusal }
 
 pub fn with_tool(scene: fn()) { scenarios.run(main, autostart: false, scene: scene) }
 
@@ -58,5 +58,23 @@ test "a learner is found by their name as the file has it, spaces and all" with 
   with_tool(() => {
     expect round.run("explain --learner '{name}'")
       == CommandResult { stdout: "Ann Lee, lottery number 1\n  You chose no classes.\n" }
+  })
+}
+
+test "of several mistakes, an unread list is named first, then a ragged row, then a cell"
+    with scenarios {
+  round = Round {
+    classes: class_header + "Art\u{200e},1,,\nArt\u{200f},1,,\nYoga,ten,,\n",
+    learners: learner_header,
+  }
+
+  bad_cell = refusal(1, "c.csv: line 4: the capacity must be a whole number, 0 or more")
+  with_tool(() => {
+    expect round.run("assign") == bad_cell
+    expect run_command("assign c.csv l.csv --seed summer --after x.csv") == bad_cell
+    expect run_command("assign c.csv x.csv --seed spring")
+      == refusal(2, `"x.csv": no such file or folder`)
+    expect Round { ..round, classes: round.classes + "Dance,1\n" }.run("assign")
+      == refusal(1, "c.csv: a row has a different number of cells than the header, on line 5")
   })
 }

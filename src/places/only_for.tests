@@ -1,6 +1,9 @@
 // Classes that are only for certain groups, through the command. warnings.tests has their warnings.
 import server/scenarios { CommandResult }
-import ./harness { Round, only_for, refusal, spring_learners, spring_results, warnings }
+import ./harness {
+  Round, class_header_with, earlier_header, learner_header, lines_of, only_for, refusal,
+  spring_learners, spring_results, warnings,
+}
 import ./main { with_tool }
 
 test "a better lottery number doesn't help with a condition" with scenarios {
@@ -125,5 +128,26 @@ test "a condition's group or heading can't be repeated" with scenarios {
     expect Round { classes: only_for(",", ",").replace("only for", "only for,only for") }.run(
       command
     ) == refusal(1, "c.csv: two columns have the same name, on line 1")
+  })
+}
+
+test "a keeper is told of a class with no places, one that's for others, and a full one"
+    with scenarios {
+  round = Round {
+    classes: class_header_with("only for")
+      + "Art,0,,,\nGentle,0,,,over 60\nYoga,1,,,over 60\nDance,1,,,\n",
+    learners: learner_header + "Ann,,Art; Gentle; Dance; Yoga\nBob,over 60,Dance\n",
+  }.after(earlier_header + "Ann,2,Yoga\nBob,1,Dance\n")
+
+  told = lines_of([
+    "Ann, lottery number 2",
+    "  You have a place in Yoga, your choice 4. It's an open place.",
+    "  Choice 1, Art, has no places.",
+    `  Choice 2, Gentle, is only for members of "over 60".`,
+    "  Choice 3, Dance, is full. You have no priority group there.",
+    "    1 place was kept by a learner who already had it.",
+  ])
+  with_tool(() => {
+    expect round.run("explain --learner Ann") == CommandResult { stdout: told }
   })
 }

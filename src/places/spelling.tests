@@ -158,6 +158,15 @@ test "a later round finds a name by its right spelling, or by the doubled one" w
   })
 }
 
+test "an older file's spelling is taken for the name that's now printed that way" with scenarios {
+  round = Round { classes: just_art, learners: learner_header + "'007,,Art\n''007,,Art\n" }
+  with_tool(() => {
+    round.expect_rows([`"'007","1","Art","1","open",""`, `"''007","2","","","",""`])
+    expect round.after(earlier_header + "''007,1,Art\n'''007,2,\n").run("assign")
+      == refusal(1, `"''007" is in the earlier results twice`)
+  })
+}
+
 test "a name that has left the lists isn't taken for one without its apostrophe" with scenarios {
   renamed = Round {
     classes: dance.classes.replace("'80s", "80s"),
@@ -196,6 +205,14 @@ test "two learners or classes that would print alike are refused in every round"
     expect arts.after(later_headings).run(command) == two_arts
     expect Round { ..anns, learners: anns.learners.replace("\u{200f}", "") }.run("assign")
       == CommandResult { stdout: first_results(["Ann Lee�,2,,,,", "Ann Lee,1,Art,1,open,"]) }
+  })
+}
+
+test "names that print alike are found in any column, with their own lines" with scenarios {
+  learners = "choices,groups,learner\n\nArt,,Ann\u{200e}\nArt,,Bob\nArt,,Ann\u{200f}\n"
+  with_tool(() => {
+    expect Round { classes: just_art, learners }.run("assign")
+      == refusal(1, `l.csv: line 5: this name and line 3's would both print as "Ann�"`)
   })
 }
 

@@ -4,8 +4,9 @@ import random
 import server/scenarios { CommandResult }
 import ../samples { later_terms, random_term }
 import ./harness {
-  Round, both_in_gentle, class_header, class_header_with, first_results, gentle, learner_header,
-  one_place, only_for, round_of, spring_learners, spring_results, warnings,
+  Round, both_in_gentle, class_header, class_header_with, earlier_header, first_results, gentle,
+  later_results, learner_header, one_place, only_for, refusal, round_of, spring_learners,
+  spring_results, warnings,
 }
 import ./main { with_tool }
 
@@ -195,6 +196,24 @@ test "assign names a keeper who doesn't meet the condition, and explain doesn't"
   })
 }
 
+test "keepers are named in the learners' order, as the lists spell them" with scenarios {
+  round = Round {
+    classes: class_header_with("only for") + "=Art,2,,,over 60\n",
+    learners: learner_header + "-Jo,,=Art\nAnn,,=Art\nBob,over 60,=Art\n",
+  }.after(earlier_header + "Ann,1,'=Art\n'-Jo,2,'=Art\n")
+
+  with_tool(() => {
+    expect round.run("assign") == CommandResult {
+      stdout: later_results([
+        `"'-Jo","2","'=Art","1","open","","'=Art",""`,
+        `"Ann","1","'=Art","1","open","","'=Art",""`,
+        "Bob,3,,,,,,new",
+      ]),
+      stderr: warnings([unmet("-Jo", "=Art"), unmet("Ann", "=Art")]),
+    }
+  })
+}
+
 test "a learner who moves on from such a place gets no warning" with scenarios {
   round = Round {
     ..mended,
@@ -232,4 +251,35 @@ test "assign names just those who end in a class that isn't for them" with scena
   })
 
   expect named >= 20
+}
+
+const misspelled = Round {
+  classes: class_header_with("room") + "Art,1,local,,B4\n",
+  learners: learner_header + "Ann,Local,Art\nBob,,Art\n",
+}
+
+const about_misspelled = warnings([
+  ignored("room"),
+  `no learner is in the group "local"`,
+  `no class names the group "Local"`,
+  `the groups "Local" and "local" differ only in case`,
+])
+
+test "the warnings about columns come before those about groups" with scenarios {
+  with_tool(() => {
+    expect misspelled.run("assign") == CommandResult {
+      stdout: first_results(["Ann,2,,,,", "Bob,1,Art,1,open,"]),
+      stderr: about_misspelled,
+    }
+  })
+}
+
+test "an unknown learner is refused after the warnings, and refused lists get none" with scenarios {
+  with_tool(() => {
+    unknown = refusal(1, `there's no learner named "Cy"`)
+    expect misspelled.run("explain --learner Cy")
+      == CommandResult { ..unknown, stderr: about_misspelled + unknown.stderr }
+    expect Round { ..misspelled, learners: misspelled.learners + "Cy,,Yoga\n" }.run("assign")
+      == refusal(1, `"Cy" chose "Yoga", which isn't a class`)
+  })
 }
