@@ -18,20 +18,20 @@ pub data ClassSheet {
 pub fn read_classes(text: Str) -> ClassSheet {
   var classes = List<Class>()
   sheet = read_sheet(text, ["class", "capacity", "priority", "reserved"], optional: ["only for"])
-  for (line, cells) in sheet.rows {
-    [name, size, priority, reserved, only_for] =
-      cells else panic("a row has a cell for each column")
+  for row in sheet.rows {
+    line = row.line
+    name = sheet.cell(row, "class")
 
     // Nobody could choose such a class, since a semicolon separates their choices.
     if name.has(';') {
       fail BadCell { line, message: "a class's name can't have a semicolon" }
     }
 
-    capacity = read_count(size)
+    capacity = read_count(sheet.cell(row, "capacity"))
       else fail BadCell { line, message: "the capacity must be a whole number, 0 or more" }
 
     var reserves = List<Reserve>()
-    for item in read_list(reserved) {
+    for item in read_list(sheet.cell(row, "reserved")) {
       message = "write a reserve as GROUP=PLACES, and not \"{item}\""
       reserves.push(read_reserve(item) else fail BadCell { line, message })
     }
@@ -39,22 +39,29 @@ pub fn read_classes(text: Str) -> ClassSheet {
     classes.push(Class {
       name,
       capacity,
-      priority: read_list(priority),
+      priority: read_list(sheet.cell(row, "priority")),
       reserves,
-      only_for: read_list(only_for),
+      only_for: read_list(sheet.cell(row, "only for")),
     })
   }
 
-  check_names(sheet)
-  ClassSheet { classes, suspect_headings: sheet.suspect_headings }
+  check_names(sheet, "class")
+  ClassSheet { classes, suspect_headings: find_suspect_headings(sheet) }
+}
+
+// "only for" is the one column that may be left out, so a misspelling of it can't be refused.
+fn find_suspect_headings(sheet: Sheet) -> List<Text> {
+  if sheet.has_column("only for") { return [] }
+  sheet.ignored.filter(column => column.is_filled).map(column => column.heading)
 }
 
 pub fn read_learners(text: Str) -> List<Learner> {
   sheet = read_sheet(text, ["learner", "groups", "choices"])
-  check_names(sheet)
-  sheet.rows.map(((_, cells)) => {
-    [name, groups, choices] = cells else panic("a row has a cell for each column")
-    Learner { name, groups: read_list(groups), choices: read_list(choices) }
+  check_names(sheet, "learner")
+  sheet.rows.map(row => Learner {
+    name: sheet.cell(row, "learner"),
+    groups: read_list(sheet.cell(row, "groups")),
+    choices: read_list(sheet.cell(row, "choices")),
   })
 }
 
@@ -63,15 +70,16 @@ pub fn read_learners(text: Str) -> List<Learner> {
 pub fn read_results(text: Str, classes: [Class], learners: [Learner]) -> List<EarlierResult> {
   class_names = spelling.Names(classes.map(class => class.name))
   learner_names = spelling.Names(learners.map(learner => learner.name))
+  sheet = read_sheet(text, ["learner", "lottery", "class"])
   var results = List<EarlierResult>()
-  for (line, cells) in read_sheet(text, ["learner", "lottery", "class"]).rows {
-    [name, number, had] = cells else panic("a row has a cell for each column")
-    learner = learner_names.original(name)
-    lottery_number = read_count(number) else fail BadCell {
-      line,
+  for row in sheet.rows {
+    learner = learner_names.original(sheet.cell(row, "learner"))
+    lottery_number = read_count(sheet.cell(row, "lottery")) else fail BadCell {
+      line: row.line,
       message: "the lottery number of \"{learner}\" must be a whole number, 1 or more",
     }
 
+    had = sheet.cell(row, "class")
     class: Text? = if had.is_empty() { none } else { class_names.original(had) }
     results.push(EarlierResult { learner, lottery_number, class })
   }
@@ -80,66 +88,93 @@ pub fn read_results(text: Str, classes: [Class], learners: [Learner]) -> List<Ea
 }
 
 // Refuses two names that would print alike, since neither the registrar nor a later round could
-// tell them apart. Each is its row's first cell. A repeated name is left for the library to refuse.
-fn check_names(sheet: Sheet) {
+// tell them apart. A repeated name is left for the library to refuse.
+fn check_names(sheet: Sheet, column: Str) {
   var firsts = Map<Text, Size>()
-  for at, (line, cells) in sheet.rows {
-    (first_line, first_cells) = sheet.rows[firsts.get_or_insert(spelling.shown(cells[0]), at)]
-    if first_cells[0] != cells[0] {
-      printed = spelling.printed(cells[0])
-      message = "this name and line {first_line}'s would both print as \"{printed}\""
-      fail BadCell { line, message }
+  for at, row in sheet.rows {
+    name = sheet.cell(row, column)
+    first = sheet.rows[firsts.get_or_insert(spelling.shown(name), at)]
+    if sheet.cell(first, column) != name {
+      printed = spelling.printed(name)
+      message = "this name and line {first.line}'s would both print as \"{printed}\""
+      fail BadCell { line: row.line, message }
     }
   }
 }
 
-data Sheet {
-  rows: List<(Int, List<Text>)>,  // The number of each row's line, and its trimmed cells.
-
-  // If an optional column is left out, these head the ignored columns that have something in them.
-  suspect_headings: List<Text>,
+pub type Sheet {
+  columns: List<Column>,                      // Those that were asked for.
+  pub readonly ignored: List<IgnoredColumn>,  // The others, from left to right.
+  pub readonly rows: List<Row>,               // Those that aren't empty.
 }
 
-// Reads the cells in the `required` columns and then the `optional` ones, which read as empty if
-// they're left out. This doesn't use csv.named_reader, which refuses some empty rows, and a
-// repeated heading on any other column.
-fn read_sheet(text: Str, required: [Str], optional: [Str] = []) -> Sheet {
-  var reader = csv.reader(text, ','), rows = List<(Int, List<Text>)>()
+// An optional column that the file leaves out has no position.
+data Column { name: Text, position: Size? }
+
+pub data IgnoredColumn {
+  heading: Text,  // As it's written, but trimmed.
+  position: Size,
+  is_filled: Bool = false,  // Some row has something in it.
+}
+
+// A row has a cell for each column that was asked for.
+pub type Row { pub readonly line: Int, cells: List<Text> }
+
+pub fn Sheet.has_column(self, name: Str) -> Bool {
+  @columns.any(column => column.name == name and column.position is not none)
+}
+
+// Returns a row's trimmed cell in the named column, which is empty if the file leaves that out.
+pub fn Sheet.cell(self, row: Row, name: Str) -> Str {
+  at = @columns.find_where(column => column.name == name) else panic("the column was asked for")
+  row.cells[at]
+}
+
+// Give the columns' names in lower case. This doesn't use csv.named_reader, which refuses some
+// empty rows, and a repeated heading on an ignored column.
+pub fn read_sheet(text: Str, required: [Str], optional: [Str] = []) -> Sheet {
+  var reader = csv.reader(text, ',')
   if not next_row(edit reader) { fail BadCell { line: 1, message: "there are no headings" } }
   written = reader.row.map(heading => copy unicode.trim(heading))
   headings = written.map(heading => heading.lower_ascii())
-  var positions = List<Size?>()
-  for column in required {
-    positions.push(require_column(column, headings, reader.line))
+  var columns = List<Column>()
+  for name in required {
+    columns.push(Column { name, position: require_column(name, headings, reader.line) })
   }
 
-  for column in optional { positions.push(find_column(column, headings, reader.line)) }
+  for name in optional {
+    columns.push(Column { name, position: find_column(name, headings, reader.line) })
+  }
 
-  var is_suspect = List.filled(headings.size, false)
+  var ignored = other_columns(written, columns), rows = List<Row>()
   while next_row(edit reader) {
     if reader.row.size != headings.size {
       fail csv.ParseError { line: reader.line, kind: :wrong_cell_count }
     }
 
-    cells = positions.map(found => {
-      at = found else return Text()
+    cells = columns.map(column => {
+      at = column.position else return Text()
       copy unicode.trim(reader.row[at])
     })
 
-    rows.push((reader.line, cells))
-    if positions.has(none) {
-      for at, cell in reader.row {
-        if not positions.has(at) and not cell.is_blank() { is_suspect[at] = true }
-      }
+    rows.push(Row { line: reader.line, cells })
+    for edit column in ignored {
+      column.is_filled = column.is_filled or not reader.row[column.position].is_blank()
     }
   }
 
-  var suspect_headings = List<Text>()
-  for at, heading in written {
-    if is_suspect[at] { suspect_headings.push(heading) }
+  Sheet { columns, ignored, rows }
+}
+
+fn other_columns(headings: [Text], columns: [Column]) -> List<IgnoredColumn> {
+  var others = List<IgnoredColumn>()
+  for position, heading in headings {
+    if not columns.any(column => column.position == position) {
+      others.push(IgnoredColumn { heading, position })
+    }
   }
 
-  Sheet { rows, suspect_headings }
+  others
 }
 
 // Moves to the next row that isn't empty, or returns false if there's none.
