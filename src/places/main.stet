@@ -4,7 +4,8 @@ import io
 import places { Class, EarlierResult, Learner, Outcome, StrayGroups, explain, stray_groups }
 import system
 import unicode
-import ./sheets
+import ./lists
+import ./results
 
 // Shares out the places in evening classes.
 type Command =
@@ -46,18 +47,18 @@ data Assignment { classes: List<Class>, learners: List<Learner>, outcomes: List<
 fn assignment_for(inputs: Inputs) -> Assignment {
   class_sheet = read_text(inputs.classes)
   learner_sheet = read_text(inputs.learners)
-  sheets.ClassSheet { classes, suspect_headings } = sheets.read_classes(class_sheet) catch e {
+  lists.ClassSheet { classes, suspect_headings } = lists.read_classes(class_sheet) catch e {
     fail Failure.invalid("{inputs.classes}: {e}")
   }
 
-  learners = sheets.read_learners(learner_sheet) catch e {
+  learners = lists.read_learners(learner_sheet) catch e {
     fail Failure.invalid("{inputs.learners}: {e}")
   }
 
   var earlier = List<EarlierResult>()
   if inputs.after is some(file) {
     result_sheet = read_text(file)
-    earlier = sheets.read_results(result_sheet, classes, learners) catch e {
+    earlier = results.read_results(result_sheet, classes, learners) catch e {
       fail Failure.invalid("{file}: {e}")
     }
   }
@@ -107,7 +108,7 @@ fn run(command: Command) {
     :assign(inputs) => {
       assignment = assignment_for(inputs)
       warn_about_keepers(assignment)
-      sheets.write_outcomes(assignment.outcomes, is_later_round: inputs.after is not none)
+      results.write_outcomes(assignment.outcomes, is_later_round: inputs.after is not none)
     }
     :explain(request) => explanations(assignment_for(request.inputs).outcomes, request.learner)
   }

@@ -1,30 +1,10 @@
+// What all three files have in common, through their own readers.
+import places { Class, Learner }
 import random
-import ../samples { mixed_terms, spring_term, summer_term }
-import ./harness { class_header, earlier_header, learner_header, round_of, spring_results }
-
-pub fn class_error(text: Str) -> Text {
-  _ = read_classes(text) catch e { return "{e}" }
-  "none"
-}
-
-fn results_error(rows: Str) -> Text {
-  _ = read_results(earlier_header + rows, [], []) catch e { return "{e}" }
-  "none"
-}
-
-test "classes are read with their priority groups and reserves" {
-  expect read_classes(
-    class_header + "Art,3,returning,carers=1; out of work = 1\nYoga,1,,\n"
-  ).classes == spring_term().classes
-}
-
-test "a term reads back as it was written, with every list in its order" {
-  for term in mixed_terms(200) {
-    round = round_of(term)
-    expect read_classes(round.classes).classes == term.classes
-    expect read_learners(round.learners) == term.learners
-  }
-}
+import ../samples { spring_term, summer_term }
+import ./harness { class_header, learner_header }
+import ./lists { class_error, read_classes, read_learners }
+import ./results { read_results, results_error }
 
 test "a sheet may have other columns, capitals, spaces and empty rows" {
   text =
@@ -39,49 +19,10 @@ test "a missing column is refused, even with no rows" {
   expect read_learners("") fails BadCell { line: 1, .. }
 }
 
-test "a capacity must be a whole number" {
-  capacity = each("", "-1", "2.5", "ten", "99999999999999999999", "9000000000000000000")
-  expect class_error(class_header + "Art,1,,\nYoga,{capacity},,\n")
-    == "line 3: the capacity must be a whole number, 0 or more"
-}
-
-test "a reserve needs a group and a number" {
-  reserve = each("carers", "carers=", "=1", "carers=-1", "carers=1 local=1")
-  expect class_error(class_header + "Art,1,,{reserve}\n")
-    == "line 2: write a reserve as GROUP=PLACES, and not \"{reserve}\""
-}
-
-test "a class that nobody could choose is refused" {
-  expect class_error(class_header + "Art; advanced,1,,\n")
-    == "line 2: a class's name can't have a semicolon"
-}
-
 test "any text is read or refused, with no panic" (text: Text) {
   _ = class_error(class_header + text)
   _ = read_learners(learner_header + text) catch _ { [] }
   _ = results_error(text)
-}
-
-test "outcomes are written a row for each learner" {
-  term = spring_term()
-  expect write_outcomes(places.assign(term.classes, term.learners, term.seed)) == spring_results
-}
-
-test "each row has its own outcome's lottery number, class, choice and place" {
-  for term in mixed_terms(200) {
-    outcomes = places.assign(term.classes, term.learners, term.seed)
-    expect write_outcomes(outcomes).lines()[1..].map(line => copy line) == outcomes.map(outcome => {
-      start = "{outcome.learner},{outcome.lottery_number}"
-      got = outcome.placement else return "{start},,,,"
-      kind: Text = match got.place {
-        :open => "open,"
-        :released => "released,"
-        :reserved(group) => "reserved,{group}"
-      }
-
-      "{start},{got.class},{got.choice},{kind}"
-    })
-  }
 }
 
 test "an empty row is ignored above the headings, and when it's short" {
@@ -153,22 +94,6 @@ test "a repeated column that's needed is refused, and so is a row of the wrong l
   expect read_learners(
     learner_header + "{each("Ann,,Art,Yoga", "Ann,Art")}\n"
   ) fails csv.ParseError { line: 2, kind: :wrong_cell_count }
-}
-
-test "a later round's rows say what each learner had, and what changed" {
-  var term = summer_term()
-  term.learners[1].choices = []
-  term.learners.push(Learner { name: "Eve", choices: [] })
-  outcomes = places.assign_after(term.earlier, term.classes, term.learners, term.seed)
-  written = write_outcomes(outcomes, is_later_round: true)
-  expect written.lines().map(line => line.split(',').list()[6..].join(","))
-    == ["was,change", "Yoga,moved", "Art,left", "Art,moved", "Art,", ",placed", ",new"]
-  expect read_results(written, term.classes, term.learners) == places.results_of(outcomes)
-}
-
-test "a lottery number must be a whole number" {
-  expect results_error("Ann,{each("", "-1", "1.0", "one", "99999999999999999999")},\n")
-    == `line 2: the lottery number of "Ann" must be a whole number, 1 or more`
 }
 
 test "a condition is read like the other columns" (seed: Int) {

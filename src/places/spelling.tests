@@ -8,8 +8,10 @@ import ./harness {
   Round, class_header, earlier_header, first_results, just_art, later_headings, later_results,
   learner_header, one_place, refusal,
 }
+import ./lists { class_error, read_learners }
 import ./main { with_tool }
-import ./sheets { BadCell, class_error, read_learners, read_results, write_outcomes }
+import ./results { read_results, write_outcomes }
+import ./sheets { BadCell }
 
 test "a name can't run as a formula" {
   outcome = Outcome { learner: "=1+1", lottery_number: 1, placement: none, misses: [] }
