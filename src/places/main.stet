@@ -1,11 +1,12 @@
 // The `places` command, which runs the matcher on CSV files.
 import cli
 import io
-import places { Class, EarlierResult, Learner, Outcome, StrayGroups, explain, stray_groups }
+import places { Class, EarlierResult, Learner, Outcome, explain }
 import system
 import unicode
 import ./lists
 import ./results
+import ./warnings
 
 // Shares out the places in evening classes.
 type Command =
@@ -42,9 +43,15 @@ fn read_text(file: cli.File) -> Text {
   io.read_text(file.path()) catch e { fail Failure.read_failed("{e}") }
 }
 
-data Assignment { classes: List<Class>, learners: List<Learner>, outcomes: List<Outcome> }
+// All that the files say.
+data Contents {
+  classes: List<Class>,
+  suspect_headings: List<Text>,
+  learners: List<Learner>,
+  earlier: List<EarlierResult>,  // A first round is one that comes after no results.
+}
 
-fn assignment_for(inputs: Inputs) -> Assignment {
+fn read_files(inputs: Inputs) -> Contents {
   class_sheet = read_text(inputs.classes)
   learner_sheet = read_text(inputs.learners)
   lists.ClassSheet { classes, suspect_headings } = lists.read_classes(class_sheet) catch e {
@@ -63,34 +70,7 @@ fn assignment_for(inputs: Inputs) -> Assignment {
     }
   }
 
-  // A first round is one that comes after no results.
-  outcomes = places.assign_after(earlier, classes, learners, inputs.seed) catch problem {
-    fail Failure.invalid("{problem}")
-  }
-
-  for heading in suspect_headings {
-    warn("there's no column \"only for\", and the column \"{heading}\" is ignored")
-  }
-
-  warn_about(stray_groups(classes, learners))
-  Assignment { classes, learners, outcomes }
-}
-
-fn warn_about(strays: StrayGroups) {
-  for group in strays.without_members { warn("no learner is in the group \"{group}\"") }
-  for group in strays.without_classes { warn("no class names the group \"{group}\"") }
-  for spellings in strays.differing_in_case {
-    groups = spellings.map(group => "\"{group}\"").join(" and ")
-    warn("the groups {groups} differ only in case")
-  }
-}
-
-// Only `assign` does this, since what `explain` prints goes to other learners.
-fn warn_about_keepers(assignment: Assignment) {
-  Assignment { classes, learners, outcomes } = assignment
-  for kept in places.unmet_conditions(classes, learners, outcomes) {
-    warn("\"{kept.learner}\" keeps a place in \"{kept.class}\", but doesn't meet its condition")
-  }
+  Contents { classes, suspect_headings, learners, earlier }
 }
 
 fn warn(message: Str) { Log.line("places: warning: {system.unquoted_line(message)}") }
@@ -104,13 +84,29 @@ fn explanations(outcomes: [Outcome], learner: Text?) -> Text {
 }
 
 fn run(command: Command) {
+  inputs = match command {
+    :assign(given) => given
+    :explain(request) => request.inputs
+  }
+
+  Contents { classes, suspect_headings, learners, earlier } = read_files(inputs)
+  outcomes = places.assign_after(earlier, classes, learners, inputs.seed) catch problem {
+    fail Failure.invalid("{problem}")
+  }
+
+  // Only `assign` names keepers, since what `explain` prints goes to other learners.
+  keepers = if command is :assign(_) {
+    places.unmet_conditions(classes, learners, outcomes)
+  } else {
+    []
+  }
+
+  strays = places.stray_groups(classes, learners)
+  for message in warnings.messages(suspect_headings, strays, keepers) { warn(message) }
+
   output = match command {
-    :assign(inputs) => {
-      assignment = assignment_for(inputs)
-      warn_about_keepers(assignment)
-      results.write_outcomes(assignment.outcomes, is_later_round: inputs.after is not none)
-    }
-    :explain(request) => explanations(assignment_for(request.inputs).outcomes, request.learner)
+    :assign(_) => results.write_outcomes(outcomes, is_later_round: inputs.after is not none)
+    :explain(request) => explanations(outcomes, request.learner)
   }
 
   io.with_stdout(printer => printer(output)) catch e {
