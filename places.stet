@@ -1,7 +1,7 @@
 // Shares out the places in evening classes, and explains each learner's result.
 pub module
 
-import ./src/conditions
+import ./src/advisories
 import ./src/enrollment
 import ./src/explanation
 import ./src/matcher
@@ -14,7 +14,6 @@ pub type Reserve = enrollment.Reserve
 pub type Learner = enrollment.Learner
 pub type EarlierResult = rounds.EarlierResult
 pub type Problem = enrollment.Problem
-pub type StrayGroups = enrollment.StrayGroups
 
 pub type Outcome = matcher.Outcome
 pub type Placement = matcher.Placement
@@ -22,7 +21,9 @@ pub type Place = matcher.Place
 pub type Miss = reasons.Miss
 pub type OwnReserve = reasons.OwnReserve
 pub type Rivals = reasons.Rivals
-pub type UnmetCondition = conditions.UnmetCondition
+
+pub type StrayGroups = advisories.StrayGroups
+pub type UnmetCondition = advisories.UnmetCondition
 
 // Returns an outcome for each learner, in the order given. `seed` decides the lottery.
 pub fn assign(classes: [Class], learners: [Learner], seed: Str) -> List<Outcome> fails Problem {
@@ -90,12 +91,12 @@ pub fn unmet_conditions(
     promises.names_unmet_conditions(result, classes, learners, outcomes)
   }
 
-  conditions.unmet(classes, learners, outcomes)
+  advisories.unmet_conditions(classes, learners, outcomes)
 }
 
 // Finds the groups that only the classes name, or only the learners, and those that differ only in
 // case. `assign` allows them all, so show them to the registrar: a misspelled group would silently
 // cost its members their claim.
 pub fn stray_groups(classes: [Class], learners: [Learner]) -> StrayGroups {
-  enrollment.stray_groups(classes, learners)
+  advisories.stray_groups(classes, learners)
 }

@@ -1,5 +1,4 @@
 // A term's classes and learners, and the checks that they pass before any place is given out.
-import unicode
 import ./promises
 import ./proofs/counting
 import ./rounds { EarlierResult }
@@ -12,6 +11,14 @@ pub data Class {
   priority: List<Text> = [],     // Groups, strongest first. Learners in none of them come last.
   reserves: List<Reserve> = [],  // These places are part of the capacity.
   only_for: List<Text> = [],     // A learner has to be in one of these groups, if there are any.
+}
+
+// This is the rule of entry: a learner who is in these groups meets the class's condition, if it
+// has one.
+internal fn Class.is_for(self, groups: [Text]) -> Bool {
+  claim result == promises.meets_condition(groups, self)
+
+  @only_for.is_empty() or @only_for.any(group => groups.has(group))
 }
 
 // Some of a class's places, on which the members of one group have first call.
@@ -67,38 +74,6 @@ pub Problem is Shown {
       :too_many_keepers(class) => "\"{class}\" has fewer places than learners who may keep one"
     }
   }
-}
-
-// Groups that only one side names, or that differ only in case. That's allowed, but it's also how a
-// misspelled group looks, and that would silently cost its members their claim.
-pub data StrayGroups {
-  without_members: List<Text>,
-  without_classes: List<Text>,
-  differing_in_case: List<List<Text>> = [],  // Each has two or more spellings, by code point.
-}
-
-pub fn stray_groups(classes: [Class], learners: [Learner]) -> StrayGroups {
-  var wanted = Set<Text>(), held = Set<Text>()
-  for class in classes {
-    wanted.extend(class.priority)
-    for reserve in class.reserves { _ = wanted.add(reserve.group) }
-    wanted.extend(class.only_for)
-  }
-
-  for learner in learners { held.extend(learner.groups) }
-
-  spellings = wanted.union(held).keys().sorted().group_by(group => without_case(group))
-  StrayGroups {
-    without_members: wanted.difference(held).keys(),
-    without_classes: held.difference(wanted).keys(),
-    differing_in_case: spellings.values().filter(alike => alike.size > 1),
-  }
-}
-
-// Turkish pairs ı with I and i with İ, which Unicode's folding leaves out. So all four count as
-// one.
-fn without_case(group: Str) -> Text {
-  unicode.fold_full(group).replace("ı", "i").replace("i\u{307}", "i")
 }
 
 // A learner whose choices have been looked up.
@@ -245,13 +220,6 @@ pub fn Enrollment.new(
   }
 
   Enrollment { classes, entrants, tickets }
-}
-
-// A learner who is in these groups meets the class's condition, if it has one.
-internal fn Class.is_for(self, groups: [Text]) -> Bool {
-  claim result == promises.meets_condition(groups, self)
-
-  @only_for.is_empty() or @only_for.any(group => groups.has(group))
 }
 
 // Returns how many places aren't reserved. The class must have passed the checks.

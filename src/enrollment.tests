@@ -1,12 +1,12 @@
-const art = Class { name: "Art", capacity: 2 }
-const ann = Learner { name: "Ann", choices: ["Art"] }
+pub const art = Class { name: "Art", capacity: 2 }
+pub const ann = Learner { name: "Ann", choices: ["Art"] }
 
 fn problem_with(classes: [Class], learners: [Learner] = []) -> Text {
   _ = Enrollment(classes, learners, "spring") catch problem { return "{problem}" }
   "none"
 }
 
-fn art_reserving(reserves: [(Str, Size)]) -> Class {
+pub fn art_reserving(reserves: [(Str, Size)]) -> Class {
   Class { ..art, reserves: reserves.map(((group, places)) => Reserve { group, places }) }
 }
 
@@ -53,29 +53,6 @@ test "a mistake in a learner is refused" {
     == `"Ann" chose "art", which isn't a class`
   expect problem_with([art], [Learner { ..ann, choices: ["Art", "Art"] }])
     == `"Ann" chose "Art" twice`
-}
-
-test "a group that only one side names is found, once" {
-  class = Class { ..art_reserving([("carers", 1), ("local", 1)]), priority: ["new", "carers"] }
-  member = Learner { ..ann, groups: ["carer", "local", "carer"] }
-  expect stray_groups([class], [member])
-    == StrayGroups { without_members: ["new", "carers"], without_classes: ["carer"] }
-}
-
-test "a class names the groups in its condition too" {
-  class = Class { ..art, only_for: ["over 60", "local"] }
-  expect stray_groups([class], [Learner { ..ann, groups: ["local", "over 65"] }])
-    == StrayGroups { without_members: ["over 60"], without_classes: ["over 65"] }
-}
-
-test "groups that differ only in case are found, even if each has a class and a member" {
-  groups: List<Text> = ["local", "carers", "LOCAL", "locals", "Local", "Carers"]
-  expect stray_groups([Class { ..art, priority: groups }], [Learner { ..ann, groups }])
-    == StrayGroups {
-      without_members: [],
-      without_classes: [],
-      differing_in_case: [["Carers", "carers"], ["LOCAL", "Local", "local"]],
-    }
 }
 
 test "a group in a condition may also have priority, and a reserve" {

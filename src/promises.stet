@@ -1,7 +1,7 @@
 // What the functions in places.stet promise the registrar. These rules read only the lists that
 // they're given and the outcomes that they return, and share none of their code.
 import sha256
-import ./conditions { UnmetCondition }
+import ./advisories { UnmetCondition }
 import ./enrollment { Class, Learner, Reserve }
 import ./matcher { Outcome, Place }
 import ./reasons { Miss, Rivals }
