@@ -40,7 +40,7 @@ pub fn assign(classes: [Class], learners: [Learner], seed: Str) -> List<Outcome>
   }
 
   claim if succeeds {
-    every class in classes { promises.are_kept_in(class, learners, result) }
+    every class in classes { promises.all_hold_in(class, learners, result) }
   }
 
   matcher.assign(classes, learners, seed)
@@ -67,7 +67,7 @@ pub fn assign_after(
   }
 
   claim if succeeds {
-    every class in classes { promises.are_kept_in(class, learners, result) }
+    every class in classes { promises.all_hold_in(class, learners, result) }
   }
 
   matcher.assign(classes, learners, seed, earlier)

@@ -12,7 +12,7 @@ pub fn explain(outcome: Outcome) -> Text {
   }
 
   for at, miss in outcome.misses {
-    lines.push("  Choice {at + 1}, {miss.class}, {standing_in(miss)}")
+    lines.push("  Choice {at + 1}, {miss.class}, {why_missed(miss)}")
     for line in where_places_went(miss) { lines.push("    {line}") }
   }
 
@@ -37,7 +37,7 @@ fn kind_of(place: Place) -> Text {
   }
 }
 
-fn standing_in(miss: Miss) -> Text {
+fn why_missed(miss: Miss) -> Text {
   if not miss.only_for.is_empty() {
     groups = miss.only_for.map(group => "\"{group}\"").join(" or ")
     return "is only for members of {groups}."

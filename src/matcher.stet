@@ -59,7 +59,7 @@ pub fn assign(
 
   // Every class is shared out fairly, and those who missed it are told the true reasons.
   claim if succeeds {
-    every class in classes { promises.are_kept_in(class, learners, result) }
+    every class in classes { promises.all_hold_in(class, learners, result) }
   }
 
   // Each learner is told the class that they have in the matching, which is proved to be fair, and
@@ -90,7 +90,7 @@ pub fn assign(
     ticket => outcome_of(enrollment, matched, shares, ticket, places[ticket])
   )
   spec run = Run { learners, enrollment, matched, rolls, places, shares, outcomes }
-  proof keeps_promises(run)
+  proof promises_hold(run)
   proof keeps_earlier_places(run, earlier)
   outcomes
 }

@@ -168,10 +168,10 @@ pub spec fn candidate(class: Class, learner: Learner, outcome: Outcome) -> Candi
 }
 
 // All that's promised of one class. It goes by the kind of place that each outcome reports.
-pub spec fn are_kept_in(class: Class, learners: [Learner], outcomes: [Outcome]) -> Bool {
+pub spec fn all_hold_in(class: Class, learners: [Learner], outcomes: [Outcome]) -> Bool {
   all = candidates(class, learners, outcomes)
-  keeps_limits(class, all)
-    and keeps_condition(class, all)
+  respects_limits(class, all)
+    and respects_condition(class, all)
     and releases_last(class, all)
     and is_stable(class, all)
     and fills_most_reserved_places(class, all)
@@ -181,7 +181,7 @@ pub spec fn are_kept_in(class: Class, learners: [Learner], outcomes: [Outcome]) 
 }
 
 // Neither the class nor any kind of place is overfilled, and only members have reserved places.
-pub spec fn keeps_limits(class: Class, all: [Candidate]) -> Bool {
+pub spec fn respects_limits(class: Class, all: [Candidate]) -> Bool {
   all.count(one => one.place is not none) <= class.capacity
     and all.count(one => one.place is some(:open)) <= unreserved(class)
     and (every reserve in class.reserves {
@@ -195,7 +195,7 @@ pub spec fn keeps_limits(class: Class, all: [Candidate]) -> Bool {
 }
 
 // Whoever has a place meets the class's condition, unless they've kept it from the last round.
-pub spec fn keeps_condition(class: Class, all: [Candidate]) -> Bool {
+pub spec fn respects_condition(class: Class, all: [Candidate]) -> Bool {
   every one in all {
     if one.place is not none { meets_condition(one.groups, class) or one.is_keeper }
   }

@@ -49,13 +49,13 @@ internal fn Miss.new(class: Class, shares: Shares, groups: [Text], ticket: Size)
 
   claim result.class == class.name and result.explains(class, shares, groups, ticket)
 
-  if not class.is_for(groups) { return Miss.for_others(class) }
+  if not class.is_for(groups) { return Miss.by_condition(class) }
 
   applicant = Applicant(class, groups, ticket)
   var own_reserves = List<OwnReserve>(), other_reserved_places = 0
   for at, reserve in class.reserves {
     invariant other_reserved_places == shares.seats.count(
-      seat => is_reserved_below(seat, at) and is_for_others(seat, class, groups)
+      seat => is_reserved_below(seat, at) and is_in_other_reserve(seat, class, groups)
     )
     invariant own_reserves.sum(own => own.places) + other_reserved_places
       == shares.seats.count(seat => is_reserved_below(seat, at))
@@ -87,7 +87,7 @@ internal fn Miss.new(class: Class, shares: Shares, groups: [Text], ticket: Size)
   }
 }
 
-fn Miss.for_others(class: Class) -> Miss {
+fn Miss.by_condition(class: Class) -> Miss {
   Miss {
     class: class.name,
     only_for: class.only_for,

@@ -65,9 +65,9 @@ fn check_names(sheet: Sheet, column: Str) {
   var firsts = Map<Text, Size>()
   for at, row in sheet.rows {
     name = sheet.cell(row, column)
-    first = sheet.rows[firsts.get_or_insert(spelling.shown(name), at)]
+    first = sheet.rows[firsts.get_or_insert(spelling.without_controls(name), at)]
     if sheet.cell(first, column) != name {
-      printed = spelling.printed(name)
+      printed = spelling.cell_text(name)
       message = "this name and line {first.line}'s would both print as \"{printed}\""
       fail BadCell { line: row.line, message }
     }

@@ -1,4 +1,4 @@
-// Why the outcomes keep the promises, given that the matching is fair.
+// Why the promises hold of the outcomes, given that the matching is fair.
 part of matcher
 
 spec fn ticket_of(seat: Seat) -> Int { seat.holder.standing.ticket }
@@ -369,11 +369,11 @@ proof fn standings_agree(class: Class, one: Candidate, other: Candidate) {
     == (roll.tier_of(class, other.groups) < roll.tier_of(class, one.groups))
 }
 
-proof fn seats_keep_limits(class: Class, roll: Roll, places: [Place?], all: [Candidate]) {
+proof fn seats_respect_limits(class: Class, roll: Roll, places: [Place?], all: [Candidate]) {
   require promises.is_valid_class(class),
     roll.belongs_to(class),
     shows_seats(class, roll.seats, places, all)
-  claim promises.keeps_limits(class, all)
+  claim promises.respects_limits(class, all)
   claim promises.releases_last(class, all)
 
   totals_agree(class, roll.seats, places, all)
@@ -473,7 +473,7 @@ proof fn reason_is_true(
     places,
     all,
     false,
-    seat => reasons.is_for_others(seat, class, refused.groups),
+    seat => reasons.is_in_other_reserve(seat, class, refused.groups),
     one => not one.is_keeper
       and one.place is some(:reserved(group))
       and not refused.groups.has(group),
@@ -523,26 +523,26 @@ proof fn reasons_are_true(run: Run, at: Int) {
   }
 }
 
-proof fn keeps_promises(run: Run) {
+proof fn promises_hold(run: Run) {
   require run.is_complete()
   claim every at, class in run.enrollment.classes {
-    promises.are_kept_in(class, run.learners, run.outcomes)
+    promises.all_hold_in(class, run.learners, run.outcomes)
   } by {
-    keeps_promises_in(run, at)
+    promises_hold_in(run, at)
   }
 }
 
-proof fn keeps_promises_in(run: Run, at: Int) {
+proof fn promises_hold_in(run: Run, at: Int) {
   require run.is_complete(), 0 <= at < run.enrollment.classes.size
 
   spec class = run.enrollment.classes[at]
-  claim promises.are_kept_in(class, run.learners, run.outcomes)
+  claim promises.all_hold_in(class, run.learners, run.outcomes)
 
   all = promises.candidates(class, run.learners, run.outcomes)
   held = run.rolls[at]
   outcomes_show_seats(run, at)
   outcomes_show_refusals(run, at)
-  seats_keep_limits(class, held, run.places, all)
+  seats_respect_limits(class, held, run.places, all)
   prove every one in all {
     if one.missed { promises.is_fairly_refused(one, class, all) }
   } by {

@@ -1,4 +1,4 @@
-// A check on the promises themselves. If a slip in `is_plan` ruled out every plan, the two rules
+// A check on the promises themselves. If a slip in `is_plan` ruled out every plan, the three rules
 // about plans would hold of any outcomes, and still be proved.
 part of promises
 

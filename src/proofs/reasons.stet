@@ -28,7 +28,7 @@ internal spec fn Miss.counts_seats(
     and @kept_places == shares.kept_places
     and @open_places == shares.open_places
     and @released_places == shares.released_places
-    and @other_reserved_places == seats.count(seat => is_for_others(seat, class, groups))
+    and @other_reserved_places == seats.count(seat => is_in_other_reserve(seat, class, groups))
     and seats.count(seat => seat.reserve is none)
         + @own_reserves.sum(own => own.places)
         + @other_reserved_places
@@ -72,7 +72,7 @@ internal spec fn Rivals.counts_seats(
     )
 }
 
-pub spec fn is_for_others(seat: Seat, class: Class, groups: [Text]) -> Bool {
+pub spec fn is_in_other_reserve(seat: Seat, class: Class, groups: [Text]) -> Bool {
   seat.reserve is some(at) and at < class.reserves.size and not groups.has(class.reserves[at].group)
 }
 
@@ -82,8 +82,10 @@ proof fn one_more_reserve(class: Class, seats: [Seat], groups: [Text], at: Int) 
   require 0 <= at < class.reserves.size
   claim seats.count(seat => is_reserved_below(seat, at + 1))
     == seats.count(seat => is_reserved_below(seat, at)) + held_in(seats, at)
-  claim seats.count(seat => is_reserved_below(seat, at + 1) and is_for_others(seat, class, groups))
-    == seats.count(seat => is_reserved_below(seat, at) and is_for_others(seat, class, groups))
+  claim seats.count(
+    seat => is_reserved_below(seat, at + 1) and is_in_other_reserve(seat, class, groups)
+  )
+    == seats.count(seat => is_reserved_below(seat, at) and is_in_other_reserve(seat, class, groups))
       + if groups.has(class.reserves[at].group) { 0 } else { held_in(seats, at) }
 }
 
@@ -96,6 +98,7 @@ proof fn all_reserves(class: Class, seats: [Seat], groups: [Text]) {
   claim seats.count(seat => is_reserved_below(seat, end))
       + seats.count(seat => seat.reserve is none)
     == seats.size
-  claim seats.count(seat => is_reserved_below(seat, end) and is_for_others(seat, class, groups))
-    == seats.count(seat => is_for_others(seat, class, groups))
+  claim seats.count(
+    seat => is_reserved_below(seat, end) and is_in_other_reserve(seat, class, groups)
+  ) == seats.count(seat => is_in_other_reserve(seat, class, groups))
 }

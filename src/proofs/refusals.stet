@@ -207,7 +207,7 @@ proof fn cut_comes_first(class: Class, roll: Roll, all: [Candidate], refused: Ca
 }
 
 proof fn refusal_is_fair(class: Class, roll: Roll, all: [Candidate], refused: Candidate) {
-  require shows_refusals(class, roll, all), promises.keeps_limits(class, all)
+  require shows_refusals(class, roll, all), promises.respects_limits(class, all)
   require refused.missed, any one in all { one == refused }
   claim promises.is_fairly_refused(refused, class, all)
 
