@@ -1,6 +1,5 @@
 // Shares out a term's places, and says what each learner got and why.
 import ./enrollment { Class, Enrollment, Learner }
-import ./fairness
 import ./matching { Matching }
 import ./promises { Candidate }
 import ./proofs/counting
@@ -42,19 +41,12 @@ pub fn assign(
   claim terminates
 
   // Nobody is left out, and nobody is put in a class that they didn't ask for.
-  claim if succeeds { result.size == learners.size }
-  claim if succeeds {
-    every row, outcome in result {
-      if outcome.placement is some(placement) { learners[row].choices.has(placement.class) }
-    }
-  }
-
+  claim if succeeds { promises.recalls(earlier, learners, result) }
   claim if succeeds {
     every row, outcome in result { promises.follows_choices(learners[row], outcome) }
   }
 
   claim if succeeds { promises.follows_lottery(learners, seed, result) }
-  claim if succeeds { promises.recalls(earlier, learners, result) }
   claim if succeeds { promises.leaves_nobody_worse_off(earlier, learners, result) }
 
   // Every class is shared out fairly, and those who missed it are told the true reasons.
@@ -62,8 +54,8 @@ pub fn assign(
     every class in classes { promises.all_hold_in(class, learners, result) }
   }
 
-  // Each learner is told the class that they have in the matching, which is proved to be fair, and
-  // the lottery number that broke its ties.
+  // Each learner is told the class that they have in the matching, and the lottery number that
+  // broke its ties.
   claim if succeeds {
     entered = Enrollment(classes, learners, seed, earlier)
     every row, ticket in entered.tickets {

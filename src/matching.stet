@@ -4,7 +4,6 @@
 // their first choice, and one who gets as far as their earlier class is a keeper, whom it never
 // refuses.
 import ./enrollment { Class, Enrollment }
-import ./fairness
 import ./promises { meets_condition, was_in }
 import ./proofs/counting
 import ./roll { Applicant, Roll, Seat, Standing, held_by, held_in, tier_of }
@@ -21,23 +20,11 @@ pub data Matching {
 pub fn run(enrollment: Enrollment) -> Matching {
   claim never panics
   claim terminates
-  claim result.is_sound(enrollment)
-  claim fairness.gives_one_class_at_most(enrollment, result)
-  claim result.rolls.size == enrollment.classes.size
-  claim every at, class in enrollment.classes {
-    fairness.is_within_limits(enrollment, class, result.rolls[at].seats)
-  }
 
-  claim every ticket, entrant in enrollment.entrants {
-    every at in entrant.choices[..result.missed[ticket]] {
-      class = enrollment.classes[at]
-      if meets_condition(entrant.groups, class) {
-        fairness.is_fairly_refused(enrollment, class, result.rolls[at].seats, ticket)
-      } else {
-        not was_in(class, entrant.earlier)
-      }
-    }
-  }
+  // Callers rely on promises.stet. These two are here because the proof of `matcher.assign` starts
+  // from them, in `are_reseated`.
+  claim result.is_sound(enrollment)
+  claim gives_one_class_at_most(enrollment, result)
 
   var matched = Matching {
     rolls: enrollment.classes.map(class => Roll(class)),
@@ -59,7 +46,6 @@ pub fn run(enrollment: Enrollment) -> Matching {
     }
   }
 
-  proof sound_is_fair(enrollment, matched)
   matched
 }
 

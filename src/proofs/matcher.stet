@@ -1,4 +1,4 @@
-// Why the promises hold of the outcomes, given that the matching is fair.
+// Why the promises hold of the outcomes, given that the matching is sound.
 part of matcher
 
 spec fn ticket_of(seat: Seat) -> Int { seat.holder.standing.ticket }
@@ -49,7 +49,7 @@ spec fn ends_in(enrollment: Enrollment, matched: Matching, ticket: Int, at: Int)
 // `rolls` has the matching's holders, with their kinds of place worked out afresh.
 spec fn are_reseated(enrollment: Enrollment, matched: Matching, rolls: [Roll]) -> Bool {
   matched.is_sound(enrollment)
-    and fairness.gives_one_class_at_most(enrollment, matched)
+    and matching.gives_one_class_at_most(enrollment, matched)
     and rolls.size == matched.rolls.size
     and every at, roll in rolls {
       matching.is_reseating(enrollment, enrollment.classes[at], matched.rolls[at], roll)
@@ -85,6 +85,12 @@ proof fn all_have_places(
   }
 }
 
+// The seat's holder is a keeper.
+spec fn is_kept(enrollment: Enrollment, class: Class, seat: Seat) -> Bool {
+  enrollment.entrants.get(ticket_of(seat)) is some(entrant)
+    and promises.was_in(class, entrant.earlier)
+}
+
 // `shares` has the seats that weren't kept, and counts their kinds.
 spec fn are_shares_of(
   enrollment: Enrollment,
@@ -93,7 +99,7 @@ spec fn are_shares_of(
   places: [Place?],
   shares: Shares,
 ) -> Bool {
-  shares.seats == seats.filter(seat => not fairness.was_in(enrollment, ticket_of(seat), class))
+  shares.seats == seats.filter(seat => not is_kept(enrollment, class, seat))
     and shares.kept_places + shares.seats.size == seats.size
     and shares.open_places == shares.seats.count(seat => place_of(seat, places) is some(:open))
     and shares.released_places
@@ -202,7 +208,7 @@ proof fn outcomes_show_seats(run: Run, at: Int) {
   spec seats = run.rolls[at].seats
   claim shows_seats(class, seats, run.places, all)
   claim every seat in seats {
-    all[row_of(seat, all)].is_keeper == fairness.was_in(run.enrollment, ticket_of(seat), class)
+    all[row_of(seat, all)].is_keeper == is_kept(run.enrollment, class, seat)
       and all[row_of(seat, all)].groups == run.enrollment.entrants[ticket_of(seat)].groups
   }
 
@@ -250,7 +256,7 @@ proof fn outcomes_show_shares(
     shows_seats(class, seats, places, all),
     are_shares_of(enrollment, class, seats, places, shares)
   require every seat in seats {
-    all[row_of(seat, all)].is_keeper == fairness.was_in(enrollment, ticket_of(seat), class)
+    all[row_of(seat, all)].is_keeper == is_kept(enrollment, class, seat)
   }
 
   claim shows_shares(class, shares, places, all)

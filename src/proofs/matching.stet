@@ -1,4 +1,4 @@
-// What stays true while the matching runs, and why that makes its result fair.
+// What stays true while the matching runs. proofs/matcher.stet derives the promises from it.
 part of matching
 
 // Every roll belongs to its class, and every choice that a learner missed still refuses them, or
@@ -17,6 +17,16 @@ pub spec fn Matching.is_sound(self, enrollment: Enrollment) -> Bool {
           }
       }
     }
+}
+
+// Each learner has one seat in the first choice that they didn't miss, and no seat anywhere else.
+pub spec fn gives_one_class_at_most(enrollment: Enrollment, matched: Matching) -> Bool {
+  matched.missed.size == enrollment.entrants.size and every ticket, entrant in enrollment.entrants {
+    matched.missed[ticket] <= entrant.choices.size and every class, roll in matched.rolls {
+      roll.seats.count(seat => seat.holder.standing.ticket == ticket)
+        == Int(entrant.choices.get(matched.missed[ticket]) is some(choice) and choice == class)
+    }
+  }
 }
 
 // Of the first `started` tickets, all but `waiting` sit in their next choice. No others sit at all.
@@ -83,22 +93,6 @@ proof fn has_room_to_keep(
       enrollment.entrants,
       entrant => entrant.may_keep(class, at),
     )
-  }
-}
-
-proof fn sound_is_fair(enrollment: Enrollment, matched: Matching) {
-  require matched.is_sound(enrollment)
-  claim every at, class in enrollment.classes {
-    fairness.is_within_limits(enrollment, class, matched.rolls[at].seats)
-  }
-
-  claim every ticket, entrant in enrollment.entrants {
-    every at in entrant.choices[..matched.missed[ticket]] {
-      class = enrollment.classes[at]
-      if meets_condition(entrant.groups, class) {
-        fairness.is_fairly_refused(enrollment, class, matched.rolls[at].seats, ticket)
-      }
-    }
   }
 }
 

@@ -89,7 +89,7 @@ spec fn shows_reseating(
     and matching.is_reseating(enrollment, class, roll, fresh)
     and shows_seats(class, fresh.seats, places, all)
     and every seat in fresh.seats {
-      all[row_of(seat, all)].is_keeper == fairness.was_in(enrollment, ticket_of(seat), class)
+      all[row_of(seat, all)].is_keeper == is_kept(enrollment, class, seat)
         and all[row_of(seat, all)].groups == enrollment.entrants[ticket_of(seat)].groups
     }
 }
