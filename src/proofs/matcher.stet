@@ -168,7 +168,7 @@ spec fn row_of(seat: Seat, all: [Candidate]) -> Int {
 // The candidates who have a place are the holders of these seats, one each.
 spec fn shows_seats(class: Class, seats: [Seat], places: [Place?], all: [Candidate]) -> Bool {
   names_places(class, seats, places)
-    and shows_holders(class, seats, places, all, true)
+    and shows_holders(class, seats, places, all, with_keepers: true)
     and all.all_distinct(one => one.lottery_number)
     and every one in all {
       if one.is_keeper { one.place is not none }
@@ -191,7 +191,7 @@ spec fn shows_holders(
         and is_kind_of(class, seat, all[row].place)
         and all[row].lottery_number == ticket_of(seat) + 1
         and all[row].place == place_of(seat, places)
-        and seat.holder.is_from(class, all[row].groups, false)
+        and seat.holder.is_from(class, all[row].groups, is_keeper: false)
     })
     and every row, one in all {
       if one.place is not none and (with_keepers or not one.is_keeper) {
@@ -234,7 +234,7 @@ proof fn outcomes_show_seats(run: Run, at: Int) {
 
 // `shares` has the seats of those who aren't keepers, and its totals are the outcomes'.
 spec fn shows_shares(class: Class, shares: Shares, places: [Place?], all: [Candidate]) -> Bool {
-  shows_holders(class, shares.seats, places, all, false)
+  shows_holders(class, shares.seats, places, all, with_keepers: false)
     and shares.kept_places == all.count(one => one.is_keeper)
     and shares.kept_places + shares.seats.size == all.count(one => one.place is not none)
     and shares.open_places == all.count(one => not one.is_keeper and one.place is some(:open))
@@ -261,7 +261,7 @@ proof fn outcomes_show_shares(
 
   claim shows_shares(class, shares, places, all)
 
-  prove shows_holders(class, shares.seats, places, all, false)
+  prove shows_holders(class, shares.seats, places, all, with_keepers: false)
   prove all.count(one => one.place is not none)
     == all.count(one => one.is_keeper)
       + all.count(one => not one.is_keeper and one.place is not none)
@@ -270,53 +270,40 @@ proof fn outcomes_show_shares(
     == shares.seats.count(seat => seat.reserve is none)
 
   totals_agree(class, seats, places, all)
+  count_holders(shares.seats, all, _ => true, one => not one.is_keeper and one.place is not none)
   count_holders(
-    class,
     shares.seats,
-    places,
     all,
-    false,
-    _ => true,
-    one => not one.is_keeper and one.place is not none,
-  )
-  count_holders(
-    class,
-    shares.seats,
-    places,
-    all,
-    false,
     seat => place_of(seat, places) is some(:open),
     one => not one.is_keeper and one.place is some(:open),
   )
   count_holders(
-    class,
     shares.seats,
-    places,
     all,
-    false,
     seat => place_of(seat, places) is some(:released),
     one => not one.is_keeper and one.place is some(:released),
   )
 }
 
-// Counting the candidates who have some kind of place is the same as counting seats.
+// Counting the candidates who have some kind of place is the same as counting their seats.
 proof fn count_holders(
-  class: Class,
   seats: [Seat],
-  places: [Place?],
   all: [Candidate],
-  with_keepers: Bool,
   of_seat: fn(Seat) -> Bool,
   of_holder: fn(Candidate) -> Bool,
 ) {
-  require shows_holders(class, seats, places, all, with_keepers)
-  require every one in all {
+  require seats.all_distinct(ticket_of)
+  require every seat in seats {
+    row = row_of(seat, all)
+    0 <= row < all.size and of_seat(seat) == of_holder(all[row])
+  }
+
+  require every row, one in all {
     if of_holder(one) {
-      one.place is not none and (with_keepers or not one.is_keeper)
+      any seat in seats { row_of(seat, all) == row }
     }
   }
 
-  require every seat in seats { of_seat(seat) == of_holder(all[row_of(seat, all)]) }
   claim all.count(of_holder) == seats.count(of_seat)
 
   counting.same_count(seats, all, seat => row_of(seat, all), of_seat, of_holder)
@@ -330,38 +317,24 @@ proof fn totals_agree(class: Class, seats: [Seat], places: [Place?], all: [Candi
     == min(promises.unreserved(class), seats.count(seat => seat.reserve is none))
   claim all.count(one => one.place is some(:open)) + all.count(one => one.place is some(:released))
       == seats.count(seat => seat.reserve is none) by {
-    count_holders(
-      class,
-      seats,
-      places,
-      all,
-      true,
-      seat => seat.reserve is none,
-      one => one.sits_in(none),
-    )
+    count_holders(seats, all, seat => seat.reserve is none, one => one.sits_in(none))
   }
 
   claim every at, reserve in class.reserves {
     all.count(one => one.uses_reserve(reserve.group)) == held_in(seats, at)
   } by {
     count_holders(
-      class,
       seats,
-      places,
       all,
-      true,
       seat => seat.reserve is some(held) and held == at,
       one => one.uses_reserve(reserve.group),
     )
   }
 
-  count_holders(class, seats, places, all, true, _ => true, one => one.place is not none)
+  count_holders(seats, all, _ => true, one => one.place is not none)
   count_holders(
-    class,
     seats,
-    places,
     all,
-    true,
     seat => place_of(seat, places) is some(:open),
     one => one.place is some(:open),
   )
@@ -404,7 +377,8 @@ proof fn rivals_are_true(
   reserve: Size?,
   group: Text?,
 ) {
-  require promises.is_valid_class(class), shows_holders(class, seats, places, all, false)
+  require promises.is_valid_class(class),
+    shows_holders(class, seats, places, all, with_keepers: false)
   require standing.tier == roll.tier_of(class, refused.groups),
     standing.ticket + 1 == refused.lottery_number
   require if reserve is some(at) {
@@ -434,20 +408,14 @@ proof fn rivals_are_true(
   }
 
   count_holders(
-    class,
     seats,
-    places,
     all,
-    false,
     seat => seat.reserve == reserve and seat.holder.standing.tier < standing.tier,
     one => one.won_place_in(group) and one.has_priority_over(refused, class),
   )
   count_holders(
-    class,
     seats,
-    places,
     all,
-    false,
     seat => seat.reserve == reserve
       and seat.holder.standing.tier == standing.tier
       and seat.holder.standing.ticket < standing.ticket,
@@ -474,11 +442,8 @@ proof fn reason_is_true(
 
   seats = shares.seats
   count_holders(
-    class,
     seats,
-    places,
     all,
-    false,
     seat => reasons.is_in_other_reserve(seat, class, refused.groups),
     one => not one.is_keeper
       and one.place is some(:reserved(group))

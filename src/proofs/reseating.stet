@@ -9,7 +9,7 @@ pub spec fn is_reseating(enrollment: Enrollment, class: Class, roll: Roll, fresh
     and fresh.seats.size == roll.seats.size
     and (every seat in fresh.seats {
       enrollment.entrants.get(seat.holder.standing.ticket) is some(entrant)
-        and seat.holder.is_from(class, entrant.groups, false)
+        and seat.holder.is_from(class, entrant.groups, is_keeper: false)
         and any before in roll.seats { is_same_learner(before, seat) }
     })
     and (every before in roll.seats {
