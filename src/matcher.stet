@@ -4,7 +4,7 @@ import ./matching { Matching }
 import ./promises { Candidate }
 import ./proofs/counting
 import ./reasons { Miss, Rivals, Shares }
-import ./roll { Roll, Seat, Standing, held_in, keeper_tier }
+import ./roll { Roll, Seat, Standing, held_in, last_keeper, weakest_standing }
 import ./rounds { EarlierResult }
 
 part proofs/matcher, proofs/refusals, proofs/reserves

@@ -6,7 +6,7 @@
 import ./enrollment { Class, Enrollment }
 import ./promises { meets_condition, was_in }
 import ./proofs/counting
-import ./roll { Applicant, Roll, Seat, Standing, held_by, held_in, tier_of }
+import ./roll { Applicant, Roll, Seat, Standing, held_by, held_in, tier_of, weakest_standing }
 
 part proofs/matching, proofs/reseating
 

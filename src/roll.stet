@@ -16,7 +16,11 @@ Standing is Ordered
 
 // A keeper had a place in the class before this round, and stands above every priority group.
 pub const keeper_tier = -1
-pub type Tier = Int where keeper_tier <= it <= 1 << 56
+
+// This is the top of Size's range. Every ticket is a Size, and so is every tier but a keeper's.
+const largest_size = 1 << 56
+
+pub type Tier = Int where keeper_tier <= it <= largest_size
 
 pub fn Standing.is_keeper(self) -> Bool { @tier == keeper_tier }
 

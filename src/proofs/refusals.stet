@@ -2,12 +2,9 @@
 // the reseated roll.
 part of matcher
 
-spec fn weakest_standing() -> Standing { Standing { tier: 1 << 56, ticket: 1 << 56 } }
-
-spec fn last_keeper() -> Standing { Standing { tier: keeper_tier, ticket: 1 << 56 } }
-
-// The class has a reserve for this group, which refuses `standing`.
-spec fn is_shut(class: Class, roll: Roll, standing: Standing, planned: Text?) -> Bool {
+// The class has a reserve for this group, which refuses `standing`. This is reseating.stet's
+// `is_shut` for outcomes and plans, which name a reserve by its group and not by its position.
+spec fn is_group_shut(class: Class, roll: Roll, standing: Standing, planned: Text?) -> Bool {
   planned is some(group) and any at, reserve in class.reserves {
     reserve.group == group and roll.reserve_refuses(at, standing)
   }
@@ -28,9 +25,9 @@ spec fn own_standing(class: Class, one: Candidate) -> Standing {
   standing_of(class, one.groups, Size.of(one.lottery_number - 1) else 0)
 }
 
-// This is a reserve that doesn't refuse `standing`.
-spec fn is_spared(class: Class, roll: Roll, standing: Standing, planned: Text?) -> Bool {
-  planned is not none and not is_shut(class, roll, standing, planned)
+// This is reseating.stet's `is_spared`, by group: the group's reserve doesn't refuse `standing`.
+spec fn is_group_spared(class: Class, roll: Roll, standing: Standing, planned: Text?) -> Bool {
+  planned is not none and not is_group_shut(class, roll, standing, planned)
 }
 
 spec fn are_shut_full(class: Class, roll: Roll, standing: Standing, all: [Candidate]) -> Bool {
@@ -45,7 +42,7 @@ spec fn are_shut_full(class: Class, roll: Roll, standing: Standing, all: [Candid
 // qualifies for no other, and is a keeper or no weaker.
 spec fn is_cut(class: Class, roll: Roll, standing: Standing, all: [Candidate]) -> Bool {
   are_shut_full(class, roll, standing, all) and every one in all {
-    if one.place is not none and not is_spared(class, roll, standing, group_used(one)) {
+    if one.place is not none and not is_group_spared(class, roll, standing, group_used(one)) {
       is_confined(class, roll, standing, one)
         and (one.is_keeper or own_standing(class, one) <= standing)
     }
@@ -116,7 +113,7 @@ proof fn outcomes_show_cut(
   }
 
   prove every seat in fresh.seats {
-    is_spared(class, roll, standing, group_used(all[row_of(seat, all)]))
+    is_group_spared(class, roll, standing, group_used(all[row_of(seat, all)]))
       == matching.is_spared(roll, standing, seat.reserve)
   }
 
@@ -200,7 +197,7 @@ proof fn cut_comes_first(class: Class, roll: Roll, all: [Candidate], refused: Ca
   claim every one in all {
     if one.place is not none
         and not one.is_keeper
-        and not is_spared(class, roll, own_standing(class, refused), group_used(one)) {
+        and not is_group_spared(class, roll, own_standing(class, refused), group_used(one)) {
       one.comes_before(refused, class)
     }
   }

@@ -38,11 +38,12 @@ pub spec fn keeps_cut(roll: Roll, fresh: Roll, standing: Standing) -> Bool {
     }
 }
 
-spec fn is_refusing(roll: Roll, standing: Standing, reserve: Size?) -> Bool {
+// A reserve is shut if it refuses `standing`, and otherwise it's spared. A general seat has none
+// for its reserve, which is neither.
+spec fn is_shut(roll: Roll, standing: Standing, reserve: Size?) -> Bool {
   reserve is some(at) and roll.reserve_refuses(at, standing)
 }
 
-// This is a reserve that doesn't refuse `standing`.
 pub spec fn is_spared(roll: Roll, standing: Standing, reserve: Size?) -> Bool {
   reserve is some(at) and not roll.reserve_refuses(at, standing)
 }
@@ -81,11 +82,11 @@ proof fn does_no_better(
   }
 
   claim every reserve in theirs {
-    if is_refusing(roll, standing, reserve) { theirs.count_of(reserve) <= own.count_of(reserve) }
+    if is_shut(roll, standing, reserve) { theirs.count_of(reserve) <= own.count_of(reserve) }
   }
 
-  claim theirs.count(reserve => is_refusing(roll, standing, reserve))
-    <= own.count(reserve => is_refusing(roll, standing, reserve))
+  claim theirs.count(reserve => is_shut(roll, standing, reserve))
+    <= own.count(reserve => is_shut(roll, standing, reserve))
   claim theirs.count(reserve => is_spared(roll, standing, reserve))
     <= own.count(reserve => is_spared(roll, standing, reserve))
 
@@ -93,12 +94,12 @@ proof fn does_no_better(
     if is_spared(roll, standing, reserve) { is_spared(roll, standing, own[at]) }
   }
 
-  counting.no_more_chosen(own, theirs, reserve => is_refusing(roll, standing, reserve))
+  counting.no_more_chosen(own, theirs, reserve => is_shut(roll, standing, reserve))
 }
 
 proof fn reserves_split(roll: Roll, standing: Standing, reserves: [Size?]) {
   claim reserves.count(reserve => reserve is not none)
-    == reserves.count(reserve => is_refusing(roll, standing, reserve))
+    == reserves.count(reserve => is_shut(roll, standing, reserve))
       + reserves.count(reserve => is_spared(roll, standing, reserve))
 }
 
@@ -112,7 +113,7 @@ proof fn reseating_keeps_cut(roll: Roll, queue: [Seat], fresh: Roll, standing: S
 
   was = queue.map(seat => seat.reserve)
   now = fresh.seats.map(seat => seat.reserve)
-  weakest = Standing { tier: 1 << 56, ticket: 1 << 56 }
+  weakest = weakest_standing()
   does_no_better(fresh, fresh.seats, roll, queue, weakest)
   reserves_split(fresh, weakest, was)
   reserves_split(fresh, weakest, now)
@@ -125,7 +126,7 @@ proof fn reseating_keeps_cut(roll: Roll, queue: [Seat], fresh: Roll, standing: S
   prove every at, quota in roll.quotas {
     if roll.reserve_refuses(at, standing) { held_in(fresh.seats, at) == quota }
   } by {
-    counting.none_is_rarer(was, now, reserve => is_refusing(roll, standing, reserve), Size(at))
+    counting.none_is_rarer(was, now, reserve => is_shut(roll, standing, reserve), Size(at))
     prove was.count_of(Size(at)) == held_in(queue, at)
       and now.count_of(Size(at)) == held_in(fresh.seats, at)
   }

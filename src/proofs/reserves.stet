@@ -15,7 +15,9 @@ proof fn shut_reserves(
 
   spec used = all.map(one => group_used(one))
   claim every planned in plan {
-    if is_shut(class, roll, standing, planned) { plan.count_of(planned) <= used.count_of(planned) }
+    if is_group_shut(class, roll, standing, planned) {
+      plan.count_of(planned) <= used.count_of(planned)
+    }
   }
 
   prove every reserve in class.reserves {
@@ -25,8 +27,8 @@ proof fn shut_reserves(
 
 proof fn counts_split(class: Class, roll: Roll, standing: Standing, plan: [Text?]) {
   claim plan.count(group => group is not none)
-    == plan.count(group => is_shut(class, roll, standing, group))
-      + plan.count(group => is_spared(class, roll, standing, group))
+    == plan.count(group => is_group_shut(class, roll, standing, group))
+      + plan.count(group => is_group_spared(class, roll, standing, group))
 }
 
 // So a plan can only gain in the other reserves.
@@ -42,11 +44,11 @@ proof fn gains_only_in_spared(
   spec used = all.map(one => group_used(one))
   claim plan.count(planned => planned is not none)
       - all.count(one => one.place is some(:reserved(_)))
-    <= plan.count(group => is_spared(class, roll, standing, group))
-      - used.count(group => is_spared(class, roll, standing, group))
+    <= plan.count(group => is_group_spared(class, roll, standing, group))
+      - used.count(group => is_group_spared(class, roll, standing, group))
 
   shut_reserves(class, roll, all, standing, plan)
-  counting.no_more_chosen(used, plan, group => is_shut(class, roll, standing, group))
+  counting.no_more_chosen(used, plan, group => is_group_shut(class, roll, standing, group))
   counts_split(class, roll, standing, plan)
   counts_split(class, roll, standing, used)
 }
@@ -61,23 +63,23 @@ proof fn keepers_leave_no_more(class: Class, roll: Roll, all: [Candidate], plan:
     }
 
   spec used = all.map(one => group_used(one))
-  claim plan.count(group => is_spared(class, roll, last_keeper(), group))
-    <= used.count(group => is_spared(class, roll, last_keeper(), group))
+  claim plan.count(group => is_group_spared(class, roll, last_keeper(), group))
+    <= used.count(group => is_group_spared(class, roll, last_keeper(), group))
 
   prove every row, one in all {
     if one.is_keeper {
-      if is_spared(class, roll, last_keeper(), plan[row]) {
-        is_spared(class, roll, last_keeper(), used[row])
+      if is_group_spared(class, roll, last_keeper(), plan[row]) {
+        is_group_spared(class, roll, last_keeper(), used[row])
       }
     } else {
-      is_spared(class, roll, last_keeper(), used[row]) == (one.place is not none)
+      is_group_spared(class, roll, last_keeper(), used[row]) == (one.place is not none)
     }
   }
 
   prove every end in 0..=all.size {
-    plan[..end].count(group => is_spared(class, roll, last_keeper(), group))
+    plan[..end].count(group => is_group_spared(class, roll, last_keeper(), group))
         + all[..end].count(one => one.place is not none)
-      <= used[..end].count(group => is_spared(class, roll, last_keeper(), group))
+      <= used[..end].count(group => is_group_spared(class, roll, last_keeper(), group))
         + promises.places_needed(plan, all, end)
   }
 }
@@ -98,14 +100,14 @@ proof fn no_plan_fills_more(class: Class, roll: Roll, all: [Candidate], plan: [T
     // Every reserve that has refused anyone refuses the weakest possible standing. Whoever could
     // use one of the other reserves is in one already.
     prove every row, planned in plan {
-      if is_spared(class, roll, weakest, planned) {
+      if is_group_spared(class, roll, weakest, planned) {
         not is_confined(class, roll, weakest, all[row])
-          and is_spared(class, roll, weakest, used[row])
+          and is_group_spared(class, roll, weakest, used[row])
       }
     }
 
-    prove plan.count(group => is_spared(class, roll, weakest, group))
-      <= used.count(group => is_spared(class, roll, weakest, group))
+    prove plan.count(group => is_group_spared(class, roll, weakest, group))
+      <= used.count(group => is_group_spared(class, roll, weakest, group))
     gains_only_in_spared(class, roll, all, weakest, plan)
   }
 }
@@ -127,15 +129,15 @@ proof fn no_exchange_fills_as_many(
   prove not all[weaker].comes_before(all[stronger], class)
   cut_comes_first(class, roll, all, all[stronger])
   prove every row, planned in plan {
-    if is_spared(class, roll, standing, planned) {
+    if is_group_spared(class, roll, standing, planned) {
       not is_confined(class, roll, standing, all[row])
-        and is_spared(class, roll, standing, used[row])
+        and is_group_spared(class, roll, standing, used[row])
     }
   }
 
-  if plan.count(group => is_spared(class, roll, standing, group))
-      >= used.count(group => is_spared(class, roll, standing, group)) {
-    counting.no_leavers(used, plan, group => is_spared(class, roll, standing, group))
+  if plan.count(group => is_group_spared(class, roll, standing, group))
+      >= used.count(group => is_group_spared(class, roll, standing, group)) {
+    counting.no_leavers(used, plan, group => is_group_spared(class, roll, standing, group))
   }
 
   gains_only_in_spared(class, roll, all, standing, plan)
@@ -153,7 +155,9 @@ proof fn displaces_holder(
 ) {
   require are_shut_full(class, roll, standing, all), promises.is_plan(plan, class, all)
   require every one in all {
-    if is_shut(class, roll, standing, group_used(one)) { is_confined(class, roll, standing, one) }
+    if is_group_shut(class, roll, standing, group_used(one)) {
+      is_confined(class, roll, standing, one)
+    }
   }
 
   require 0 <= row < all.size,
@@ -161,7 +165,7 @@ proof fn displaces_holder(
     group_used(all[row]) is none,
     is_confined(class, roll, standing, all[row])
   claim any other, holder in all {
-    is_shut(class, roll, standing, group_used(holder)) and plan[other] is none
+    is_group_shut(class, roll, standing, group_used(holder)) and plan[other] is none
   }
 
   used = all.map(one => group_used(one))
@@ -169,9 +173,9 @@ proof fn displaces_holder(
 
   // If the plan seated all those holders, they'd fill the reserves that the member needs.
   if every other, group in used {
-    if is_shut(class, roll, standing, group) { plan[other] is not none }
+    if is_group_shut(class, roll, standing, group) { plan[other] is not none }
   } {
-    counting.no_newcomers(used, plan, group => is_shut(class, roll, standing, group))
+    counting.no_newcomers(used, plan, group => is_group_shut(class, roll, standing, group))
   }
 }
 
@@ -202,7 +206,7 @@ proof fn no_plan_fits_in_holder(
   prove member.lottery_number == standing.ticket + 1 and is_confined(class, fresh, standing, member)
   prove every seat in fresh.seats {
     holder = all[row_of(seat, all)]
-    if is_shut(class, fresh, standing, group_used(holder)) {
+    if is_group_shut(class, fresh, standing, group_used(holder)) {
       seat.reserve is some(held)
         and fresh.reserve_refuses(held, standing)
         and is_confined(class, fresh, standing, holder)

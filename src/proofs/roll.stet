@@ -1,5 +1,11 @@
-// Terms and lemmas that only the proofs in roll.stet use.
+// Terms and lemmas about rolls, which only the proofs use.
 part of roll
+
+// Nobody is weaker than this. So it's refused by just the reserves that have refused anyone.
+pub spec fn weakest_standing() -> Standing { Standing { tier: largest_size, ticket: largest_size } }
+
+// No keeper is weaker than this, and everyone else is.
+pub spec fn last_keeper() -> Standing { Standing { tier: keeper_tier, ticket: largest_size } }
 
 pub spec fn is_among(applicant: Applicant, seats: [Seat], newcomer: Applicant) -> Bool {
   applicant == newcomer or any seat in seats { seat.holder == applicant }
