@@ -1,5 +1,5 @@
 #!/bin/sh
-# Runs the built program, $PROGRAM, on the files in example/.
+# Runs the built program, $PROGRAM, on the files in example/, as README.md does.
 set -eu
 
 work=$(mktemp -d)
@@ -25,7 +25,6 @@ Cy, lottery number 3
     1 open place went to 1 learner with equal priority and a lower lottery number.
 END
 
-sed 's/^Bob,.*/Bob,,/' learners.csv > later.csv
 "$PROGRAM" assign classes.csv later.csv --seed summer --after spring.csv > out
 diff - out <<'END'
 learner,lottery,class,choice,place,reserved for,was,change
@@ -34,12 +33,6 @@ Bob,1,,,,,Art,left
 Cy,3,Yoga,1,open,,Art,moved
 Dee,5,Art,1,open,,Art,
 Zoë,4,Art,1,reserved,out of work,,placed
-END
-
-cat > limited.csv <<'END'
-class,capacity,priority,reserved,only for
-Art,3,returning,carers=1; out of work=1,returning; out of work
-Yoga,1,,,
 END
 
 "$PROGRAM" explain limited.csv learners.csv --seed spring --learner Bob > out
