@@ -106,7 +106,7 @@ The exit code is 1 for a mistake in the data, 2 for a wrong command line or a fi
 ## Odd names and older files
 A line break, another control character or a direction mark in a name is printed as `�`. If two learners, or two classes, would then be printed as the same text, both commands refuse the lists, in any round.
 
-`assign` puts a `'` before a name that a spreadsheet would run as a formula, such as `=1+1`, and before one that already looks like the result, such as `'=1+1`. A later round takes it off again. An older file that has `''80s Dance` for `'80s Dance` is still read.
+`assign` puts a `'` before a name that a spreadsheet would run as a formula, such as `=1+1`. A name such as `'=1+1` gets one too, so that the two stay apart. A later round takes the added `'` off again. An older file that has `''80s Dance` for `'80s Dance` is still read.
 
 A later round reads only the columns `learner`, `lottery` and `class` of RESULTS. Every learner and class in them has to be in the lists, spelled the same, and each class needs a place for everyone who may keep one. So use the latest file as it was printed, and not one that a spreadsheet has saved.
 
