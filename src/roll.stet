@@ -409,8 +409,10 @@ fn Roll.find_opening(self, seeker: Size) -> Search {
     invariant every seat in queue { @may_move(seat, seeker) }
     invariant @are_movers(movers, seeker) and @are_all_closed(movers, seeker)
 
-    // Every holder of a reserve that was reached gets a turn, and has all their reserves tried.
+    // Every holder of a reserve that was reached gets a turn.
     invariant next <= queue.size and @are_queued(movers, queue)
+
+    // Whoever has had their turn has had all their reserves tried.
     invariant every done in 0..next {
       @were_tried(@seats[queue[done]].holder.reserves, movers, seeker)
     }

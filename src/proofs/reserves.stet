@@ -49,6 +49,8 @@ proof fn gains_only_in_spared(
 
   shut_reserves(class, roll, all, standing, plan)
   counting.no_more_chosen(used, plan, group => is_group_shut(class, roll, standing, group))
+
+  // Each total is made up of the shut reserves and the spared ones.
   counts_split(class, roll, standing, plan)
   counts_split(class, roll, standing, used)
 }
